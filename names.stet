@@ -12,3 +12,6 @@ pub type Handler = distinct Text
 
 // Every other kind falls under this one, without being declared to.
 pub const any_kind: Kind = "*"
+
+// An action on a kind of content, such as viewing images.
+pub data Purpose { action: Action, kind: Kind }

@@ -2,6 +2,7 @@
 
 pub module
 
+import ./catalog as catalogs
 import ./hierarchy
 import ./names
 
@@ -10,4 +11,5 @@ pub type Kind = names.Kind
 pub type Handler = names.Handler
 pub const any_kind: Kind = names.any_kind
 
+pub type Catalog = catalogs.Catalog
 pub type Cycle = hierarchy.Cycle

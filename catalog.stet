@@ -1,0 +1,55 @@
+// What's installed: the kinds of content, and the handlers that have registered for them. It holds
+// nothing personal, so one catalog can serve many people.
+import ./hierarchy { Cycle, Hierarchy }
+import ./names { Action, Handler, Kind, Purpose }
+
+pub type Catalog {
+  hierarchy: Hierarchy = Hierarchy.new(),
+  priorities: Map<Purpose, Map<Handler, Int>> = Map(),
+}
+
+pub fn Catalog.new() -> Catalog { Catalog {} }
+
+// Declares that a kind is a special case of another. Neither has to have been mentioned before.
+pub fn Catalog.add_parent(edit self, kind: Kind, parent: Kind) fails Cycle {
+  @hierarchy.add_parent(kind, parent)
+}
+
+// Returns the kind and all that it falls under, nearest first.
+pub fn Catalog.lineage(self, kind: Kind) -> List<Kind> { @hierarchy.lineage(kind) }
+
+// Says that a handler can perform an action on a kind, and on all that falls under it. A priority
+// only orders a list, and never takes a choice away from the person. Registering again replaces it.
+pub fn Catalog.register(
+  edit self,
+  handler: Handler,
+  action: Action,
+  kind: Kind,
+  priority: Int = 0,
+) {
+  @priorities.get_or_insert(Purpose { action, kind }, Map()).set(handler, priority)
+}
+
+// Removes all of a handler's registrations, as when it's uninstalled or about to be updated.
+pub fn Catalog.unregister(edit self, handler: Handler) {
+  @priorities.retain((_, handlers) => handlers.size > 1 or not handlers.has(handler))
+  for _, edit handlers in @priorities { handlers.swap_remove(handler) }
+}
+
+// Returns the handlers that registered for any kind in a lineage, blocked or not. Those with a
+// nearer kind come first.
+internal fn Catalog.handlers_for(self, action: Action, lineage: [Kind]) -> Set<Handler> {
+  var found = Set<Handler>()
+  for kind in lineage {
+    if @priorities.get(Purpose { action, kind }) is some(handlers) {
+      found.extend(by_priority(handlers))
+    }
+  }
+
+  found
+}
+
+// A tie goes by name, so that the order in which plug-ins happen to load doesn't matter.
+fn by_priority(priorities: Map<Handler, Int>) -> List<Handler> {
+  priorities.keys().sorted_by(handler => (-i128(priorities[handler]), handler))
+}
