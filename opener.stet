@@ -5,6 +5,7 @@ pub module
 import ./catalog as catalogs
 import ./hierarchy
 import ./names
+import ./preferences as people
 
 pub type Action = names.Action
 pub type Kind = names.Kind
@@ -13,3 +14,5 @@ pub const any_kind: Kind = names.any_kind
 
 pub type Catalog = catalogs.Catalog
 pub type Cycle = hierarchy.Cycle
+pub type Preferences = people.Preferences
+pub type Block = people.Block
