@@ -1,0 +1,110 @@
+// Decides what happens to a whole selection. Items are given by their kinds, and are referred to by
+// their positions in the selection.
+import ./catalog { Catalog }
+import ./names { Action, Handler, Kind }
+import ./preferences { Preferences }
+import ./verdicts { Doubt, Reason, Verdict, verdict_for }
+
+pub type Decision =
+  | handler(Handler)  // This handler takes every item.
+  | split(Split)      // The items go to several handlers, or only some can be handled.
+  | ask(Question)     // Nothing should be opened until the person has answered.
+  | unhandled         // No item can be handled, or there are none.
+
+// Handlers are in the order of their first items, and each list is in the selection's order.
+pub data Split { assigned: Map<Handler, List<Size>>, unhandled: List<Size> }
+
+pub type Question {
+  pub readonly action: Action,
+  pub readonly reason: Reason,
+
+  // The items that an answer will settle, and their kinds without repeats.
+  pub readonly items: List<Size>,
+  pub readonly kinds: List<Kind>,
+
+  // Best first. Each of them can take all of those items.
+  pub readonly options: List<Handler>,
+}
+
+// Decides who performs an action on some items, or what to ask the person first.
+pub fn resolve(
+  catalog: Catalog,
+  preferences: Preferences,
+  action: Action,
+  selection: [Kind],
+) -> Decision {
+  var verdicts = Map<Kind, Verdict>()
+  for kind in selection {
+    if not verdicts.has(kind) {
+      verdicts[kind] = verdict_for(catalog, preferences, action, kind)
+    }
+  }
+
+  for _, verdict in verdicts {
+    if verdict is :ask(doubt) {
+      return :ask(question_about(doubt, action, selection, verdicts))
+    }
+  }
+
+  split = split_by(selection, verdicts)
+  if split.assigned.is_empty() { return :unhandled }
+  if split.assigned.size == 1 and split.unhandled.is_empty() {
+    return :handler(split.assigned.key_at(0))
+  }
+
+  :split(split)
+}
+
+fn split_by(selection: [Kind], verdicts: Map<Kind, Verdict>) -> Split {
+  var assigned = Map<Handler, List<Size>>(), unhandled = List<Size>()
+  for item, kind in selection {
+    if verdicts[kind] is :assign(handler) {
+      assigned.get_or_insert(handler, []).push(item)
+    } else {
+      unhandled.push(item)
+    }
+  }
+
+  Split { assigned, unhandled }
+}
+
+// Asks once about all the kinds that have the same options for the same reason. Joining any others
+// would hide an option, which would then come up as a rival that the person hadn't seen.
+fn question_about(
+  first: Doubt,
+  action: Action,
+  selection: [Kind],
+  verdicts: Map<Kind, Verdict>,
+) -> Question {
+  var rankings = Map<Kind, Set<Handler>>()
+  for kind, verdict in verdicts {
+    if verdict is :ask(doubt) and doubt == first { rankings[kind] = doubt.options }
+  }
+
+  Question {
+    action,
+    reason: first.reason,
+    items: items_among(selection, rankings),
+    kinds: rankings.keys(),
+    options: ranked(first.options, rankings),
+  }
+}
+
+fn items_among(selection: [Kind], rankings: Map<Kind, Set<Handler>>) -> List<Size> {
+  var items = List<Size>()
+  for item, kind in selection {
+    if rankings.has(kind) { items.push(item) }
+  }
+
+  items
+}
+
+// Orders the options by the sum of their places in each kind's own ranking, and then by name.
+fn ranked(options: Set<Handler>, rankings: Map<Kind, Set<Handler>>) -> List<Handler> {
+  var totals = Map<Handler, Int>()
+  for _, ranking in rankings {
+    for place in 0..ranking.size { totals.get_or_insert(ranking.key_at(place), 0) += place }
+  }
+
+  options.keys().sorted_by(handler => (totals[handler], handler))
+}
