@@ -3,6 +3,7 @@
 pub module
 
 import ./catalog as catalogs
+import ./choices
 import ./decisions
 import ./hierarchy
 import ./names
@@ -12,6 +13,7 @@ import ./verdicts
 pub type Action = names.Action
 pub type Kind = names.Kind
 pub type Handler = names.Handler
+pub type Purpose = names.Purpose
 pub const any_kind: Kind = names.any_kind
 
 pub type Catalog = catalogs.Catalog
@@ -23,6 +25,7 @@ pub type Decision = decisions.Decision
 pub type Split = decisions.Split
 pub type Question = decisions.Question
 pub type Reason = verdicts.Reason
+pub type Refusal = choices.Refusal
 
 // Decides who performs an action on some items, or what to ask the person first. The selection has
 // each item's kind, and the decision refers to items by their positions in it.
@@ -33,4 +36,16 @@ pub fn resolve(
   selection: [Kind],
 ) -> Decision {
   decisions.resolve(catalog, preferences, action, selection)
+}
+
+// Sets the default for a kind and all that falls under it, as a settings page would. The handlers
+// that could take that kind now count as seen.
+pub fn set_default(
+  catalog: Catalog,
+  edit preferences: Preferences,
+  action: Action,
+  kind: Kind,
+  handler: Handler,
+) fails Refusal {
+  choices.set_default(catalog, edit preferences, action, kind, handler)
 }

@@ -1,12 +1,19 @@
 // What one person has decided. It refers to handlers by name, so it outlasts their registrations.
-import ./names { Action, Handler, Kind, any_kind }
+import ./names { Action, Handler, Kind, Purpose, any_kind }
 
 // Rules a handler out for a kind and all that falls under it. With no action, it covers them all.
 pub data Block { handler: Handler, action: Action? = none, kind: Kind = any_kind }
 
-pub type Preferences { pub readonly blocks: List<Block> }
+pub type Preferences {
+  pub readonly blocks: List<Block>,
+  pub readonly defaults: Map<Purpose, Handler>,
 
-pub fn Preferences.new() -> Preferences { Preferences { blocks: [] } }
+  // The handlers that were on offer at each choice. This is kept apart from the defaults, so that
+  // changing one doesn't make a familiar rival look new.
+  seen: Map<Purpose, Set<Handler>>,
+}
+
+pub fn Preferences.new() -> Preferences { Preferences { blocks: [], defaults: Map(), seen: Map() } }
 
 pub fn Preferences.block(edit self, block: Block) { @blocks.push_unique(block) }
 
@@ -27,4 +34,43 @@ internal fn Preferences.blocked_for(self, action: Action, lineage: [Kind]) -> Se
   }
 
   blocked
+}
+
+internal fn Preferences.set_default(edit self, action: Action, kind: Kind, handler: Handler) {
+  @defaults[Purpose { action, kind }] = handler
+}
+
+// Forgets the default for exactly this kind, and returns it. A broader kind's may then apply.
+pub fn Preferences.clear_default(edit self, action: Action, kind: Kind) -> ignorable Handler? {
+  @defaults.swap_remove(Purpose { action, kind })
+}
+
+// Returns the default of the nearest kind that has one, whether or not it's available.
+internal fn Preferences.default_for(self, action: Action, lineage: [Kind]) -> Handler? {
+  kind = try @nearest_with_default(action, lineage)
+  @defaults[Purpose { action, kind }]
+}
+
+fn Preferences.nearest_with_default(self, action: Action, lineage: [Kind]) -> Kind? {
+  lineage.first_where(kind => @defaults.has(Purpose { action, kind }))
+}
+
+internal fn Preferences.has_seen(self, handler: Handler, action: Action, lineage: [Kind]) -> Bool {
+  lineage.any(kind => @seen.get(Purpose { action, kind }) is some(seen) and seen.has(handler))
+}
+
+// Records that the person chose among these handlers for a kind. If the kind inherits a default,
+// they've been seen as rivals to it too, so its other kinds won't ask about them.
+internal fn Preferences.record_offer(
+  edit self,
+  offered: [Handler],
+  action: Action,
+  kind: Kind,
+  lineage: [Kind],
+) {
+  if @nearest_with_default(action, lineage) is some(nearest) {
+    @seen.get_or_insert(Purpose { action, kind: nearest }, Set()).extend(offered)
+  }
+
+  @seen.get_or_insert(Purpose { action, kind }, Set()).extend(offered)
 }

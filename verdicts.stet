@@ -4,7 +4,10 @@ import ./names { Action, Handler, Kind }
 import ./preferences { Preferences }
 
 // Why the person is being asked.
-pub type Reason = | no_default
+pub type Reason =
+  | no_default  // Several handlers could do it, and the person hasn't settled on one.
+  | unavailable(Handler)  // The one that they chose is blocked, or no longer registered for this.
+  | new_rivals(current: Handler, rivals: Set<Handler>)  // They haven't seen these rivals.
 
 pub type Verdict = assign(Handler) | ask(Doubt) | unhandled
 
@@ -29,9 +32,24 @@ pub fn verdict_for(
   kind: Kind,
 ) -> Verdict {
   options = candidates(catalog, preferences, action, kind)
-  match options.size {
-    0 => :unhandled
-    1 => :assign(options.key_at(0))
-    else => :ask(Doubt { reason: :no_default, options })
+  if options.is_empty() { return :unhandled }
+
+  lineage = catalog.lineage(kind)
+  current = preferences.default_for(action, lineage) else {
+    if options.size == 1 { return :assign(options.key_at(0)) }
+    return :ask(Doubt { reason: :no_default, options })
   }
+
+  if not options.has(current) {
+    return :ask(Doubt { reason: :unavailable(current), options })
+  }
+
+  rivals = options.filter(rival => {
+    rival != current and not preferences.has_seen(rival, action, lineage)
+  })
+
+  if rivals.is_empty() { return :assign(current) }
+  :ask(Doubt { reason: :new_rivals(current, rivals), options: led_by(current, options) })
 }
+
+fn led_by(first: Handler, options: Set<Handler>) -> Set<Handler> { Set.of([first]).union(options) }

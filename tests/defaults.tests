@@ -1,0 +1,88 @@
+import opener { Block, Catalog, Preferences, resolve, set_default }
+import ./desk { installed, question_in }
+
+fn paint_for_images(catalog: Catalog) -> Preferences {
+  var preferences = Preferences.new()
+  set_default(catalog, edit preferences, "view", "image", "paint")
+  preferences
+}
+
+test "a default covers narrower kinds, until one has its own" {
+  catalog = installed()
+  var preferences = paint_for_images(catalog)
+  expect resolve(catalog, preferences, "view", ["png", "gif"]) is :handler("paint")
+
+  set_default(catalog, edit preferences, "view", "png", "gallery")
+  expect resolve(catalog, preferences, "view", ["png"]) is :handler("gallery")
+  expect resolve(catalog, preferences, "view", ["gif"]) is :handler("paint")
+
+  expect preferences.clear_default("view", "png") == "gallery"
+  expect resolve(catalog, preferences, "view", ["png"]) is :handler("paint")
+}
+
+test "a new rival raises a question, in which the default comes first" {
+  var catalog = installed()
+  preferences = paint_for_images(catalog)
+  catalog.register("player", "view", "gif", priority: 9)
+  question = question_in(resolve(catalog, preferences, "view", ["gif"]))
+  expect question.reason == :new_rivals("paint", Set.of(["player"]))
+  expect question.options == ["paint", "player", "gallery"]
+}
+
+test "a newcomer isn't a rival if it's for something else, or is blocked" {
+  var catalog = installed()
+  var preferences = paint_for_images(catalog)
+  catalog.register("player", "view", "gif")
+  catalog.register("mail", "share", "png")
+  catalog.register("adware", "view", "png")
+  preferences.block(Block { handler: "adware" })
+  expect resolve(catalog, preferences, "view", ["png"]) is :handler("paint")
+}
+
+test "a rival that leaves and comes back isn't new, even if the default changed meanwhile" {
+  var catalog = installed()
+  var preferences = paint_for_images(catalog)
+  catalog.unregister("gallery")
+  expect resolve(catalog, preferences, "view", ["png"]) is :handler("paint")
+
+  set_default(catalog, edit preferences, "view", each("image", "png"), "paint")
+  catalog.register("gallery", "view", "png", priority: 9)
+  expect resolve(catalog, preferences, "view", ["png"]) is :handler("paint")
+}
+
+test "a default that's gone raises a question, even with one handler left, until it's back" {
+  var catalog = installed()
+  preferences = paint_for_images(catalog)
+  catalog.unregister("paint")
+  question = question_in(resolve(catalog, preferences, "view", ["png"]))
+  expect question.reason == :unavailable("paint") and question.options == ["gallery"]
+
+  catalog.register("paint", "view", "image")
+  expect resolve(catalog, preferences, "view", ["png"]) is :handler("paint")
+}
+
+test "a blocked default isn't used or offered, and a broader default doesn't step in" {
+  catalog = installed()
+  var preferences = paint_for_images(catalog)
+  set_default(catalog, edit preferences, "view", "png", "gallery")
+  preferences.block(Block { handler: "gallery" })
+  question = question_in(resolve(catalog, preferences, "view", ["png"]))
+  expect question.reason == :unavailable("gallery") and question.options == ["paint"]
+
+  preferences.block(Block { handler: "paint" })
+  expect resolve(catalog, preferences, "view", ["png"]) is :unhandled
+}
+
+test "a handler that's blocked or can't take the kind can't become its default" {
+  var preferences = Preferences.new()
+  preferences.block(Block { handler: "paint" })
+  expect set_default(
+    installed(),
+    edit preferences,
+    "view",
+    "png",
+    each("paint", "notes"),
+  ) fails :unavailable(_)
+
+  expect preferences.defaults.is_empty()
+}
