@@ -3,7 +3,7 @@
 import ./catalog { Catalog }
 import ./names { Action, Handler, Kind }
 import ./preferences { Preferences }
-import ./verdicts { Doubt, Reason, Verdict, verdict_for }
+import ./verdicts { Doubt, Reason, Verdict, candidates, verdict_for, verdict_on_pick }
 
 pub type Decision =
   | handler(Handler)  // This handler takes every item.
@@ -24,35 +24,40 @@ pub type Question {
 
   // Best first. Each of them can take all of those items.
   pub readonly options: List<Handler>,
+
+  internal readonly request: Request,
 }
 
-// Decides who performs an action on some items, or what to ask the person first.
-pub fn resolve(
-  catalog: Catalog,
-  preferences: Preferences,
-  action: Action,
-  selection: [Kind],
-) -> Decision {
+// A selection that's being decided, and what the person has picked for its kinds so far.
+pub data Request { action: Action, selection: List<Kind>, picks: Map<Kind, Handler> = Map() }
+
+pub fn decide(catalog: Catalog, preferences: Preferences, request: Request) -> Decision {
   var verdicts = Map<Kind, Verdict>()
-  for kind in selection {
+  for kind in request.selection {
     if not verdicts.has(kind) {
-      verdicts[kind] = verdict_for(catalog, preferences, action, kind)
+      verdicts[kind] = verdict_in(catalog, preferences, request, kind)
     }
   }
 
   for _, verdict in verdicts {
-    if verdict is :ask(doubt) {
-      return :ask(question_about(doubt, action, selection, verdicts))
-    }
+    if verdict is :ask(doubt) { return :ask(question_about(doubt, request, verdicts)) }
   }
 
-  split = split_by(selection, verdicts)
+  split = split_by(request.selection, verdicts)
   if split.assigned.is_empty() { return :unhandled }
   if split.assigned.size == 1 and split.unhandled.is_empty() {
     return :handler(split.assigned.key_at(0))
   }
 
   :split(split)
+}
+
+fn verdict_in(catalog: Catalog, preferences: Preferences, request: Request, kind: Kind) -> Verdict {
+  if request.picks.get(kind) is some(pick) {
+    return verdict_on_pick(pick, candidates(catalog, preferences, request.action, kind))
+  }
+
+  verdict_for(catalog, preferences, request.action, kind)
 }
 
 fn split_by(selection: [Kind], verdicts: Map<Kind, Verdict>) -> Split {
@@ -70,23 +75,19 @@ fn split_by(selection: [Kind], verdicts: Map<Kind, Verdict>) -> Split {
 
 // Asks once about all the kinds that have the same options for the same reason. Joining any others
 // would hide an option, which would then come up as a rival that the person hadn't seen.
-fn question_about(
-  first: Doubt,
-  action: Action,
-  selection: [Kind],
-  verdicts: Map<Kind, Verdict>,
-) -> Question {
+fn question_about(first: Doubt, request: Request, verdicts: Map<Kind, Verdict>) -> Question {
   var rankings = Map<Kind, Set<Handler>>()
   for kind, verdict in verdicts {
     if verdict is :ask(doubt) and doubt == first { rankings[kind] = doubt.options }
   }
 
   Question {
-    action,
+    action: request.action,
     reason: first.reason,
-    items: items_among(selection, rankings),
+    items: items_among(request.selection, rankings),
     kinds: rankings.keys(),
     options: ranked(first.options, rankings),
+    request,
   }
 }
 

@@ -4,7 +4,7 @@ pub module
 
 import ./catalog as catalogs
 import ./choices
-import ./decisions
+import ./decisions { Request, decide }
 import ./hierarchy
 import ./names
 import ./preferences as people
@@ -25,6 +25,7 @@ pub type Decision = decisions.Decision
 pub type Split = decisions.Split
 pub type Question = decisions.Question
 pub type Reason = verdicts.Reason
+pub type Scope = choices.Scope
 pub type Refusal = choices.Refusal
 
 // Decides who performs an action on some items, or what to ask the person first. The selection has
@@ -35,7 +36,25 @@ pub fn resolve(
   action: Action,
   selection: [Kind],
 ) -> Decision {
-  decisions.resolve(catalog, preferences, action, selection)
+  decide(catalog, preferences, Request { action, selection: copy selection })
+}
+
+// Remembers the person's answer, and carries on with the selection, which may take another
+// question. Either scope records the options as seen.
+pub fn answer(
+  catalog: Catalog,
+  edit preferences: Preferences,
+  question: Question,
+  handler: Handler,
+  scope: Scope,
+) -> Decision fails Refusal {
+  choices.answer(catalog, edit preferences, question, handler, scope)
+}
+
+// Decides a question's selection afresh, and keeps the answers that led up to it. Call it if
+// something changed while the question was open, such as when an option has been blocked.
+pub fn refresh(catalog: Catalog, preferences: Preferences, question: Question) -> Decision {
+  decide(catalog, preferences, question.request)
 }
 
 // Sets the default for a kind and all that falls under it, as a settings page would. The handlers

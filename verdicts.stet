@@ -52,4 +52,11 @@ pub fn verdict_for(
   :ask(Doubt { reason: :new_rivals(current, rivals), options: led_by(current, options) })
 }
 
+// Things may have changed since the person picked a handler, while they answered other questions.
+pub fn verdict_on_pick(pick: Handler, options: Set<Handler>) -> Verdict {
+  if options.has(pick) { return :assign(pick) }
+  if options.is_empty() { return :unhandled }
+  :ask(Doubt { reason: :unavailable(pick), options })
+}
+
 fn led_by(first: Handler, options: Set<Handler>) -> Set<Handler> { Set.of([first]).union(options) }
