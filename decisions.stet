@@ -3,7 +3,7 @@
 import ./catalog { Catalog }
 import ./names { Action, Handler, Kind }
 import ./preferences { Preferences }
-import ./verdicts { Doubt, Reason, Verdict, candidates, verdict_for, verdict_on_pick }
+import ./verdicts { Doubt, Reason, Verdict, candidates, menu_for, verdict_for, verdict_on_pick }
 
 pub type Decision =
   | handler(Handler)  // This handler takes every item.
@@ -29,7 +29,12 @@ pub type Question {
 }
 
 // A selection that's being decided, and what the person has picked for its kinds so far.
-pub data Request { action: Action, selection: List<Kind>, picks: Map<Kind, Handler> = Map() }
+pub data Request {
+  action: Action,
+  selection: List<Kind>,
+  wants_menu: Bool = false,
+  picks: Map<Kind, Handler> = Map(),
+}
 
 pub fn decide(catalog: Catalog, preferences: Preferences, request: Request) -> Decision {
   var verdicts = Map<Kind, Verdict>()
@@ -57,6 +62,7 @@ fn verdict_in(catalog: Catalog, preferences: Preferences, request: Request, kind
     return verdict_on_pick(pick, candidates(catalog, preferences, request.action, kind))
   }
 
+  if request.wants_menu { return menu_for(catalog, preferences, request.action, kind) }
   verdict_for(catalog, preferences, request.action, kind)
 }
 
@@ -73,12 +79,14 @@ fn split_by(selection: [Kind], verdicts: Map<Kind, Verdict>) -> Split {
   Split { assigned, unhandled }
 }
 
-// Asks once about all the kinds that have the same options for the same reason. Joining any others
-// would hide an option, which would then come up as a rival that the person hadn't seen.
+// Asks about the first doubt, and as many others as can be settled by the same answer.
 fn question_about(first: Doubt, request: Request, verdicts: Map<Kind, Verdict>) -> Question {
-  var rankings = Map<Kind, Set<Handler>>()
+  var shared = first.options, rankings = Map<Kind, Set<Handler>>()
   for kind, verdict in verdicts {
-    if verdict is :ask(doubt) and doubt == first { rankings[kind] = doubt.options }
+    if verdict is :ask(doubt) and doubt.reason == first.reason and can_join(doubt, shared) {
+      shared.retain_all(doubt.options)
+      rankings[kind] = doubt.options
+    }
   }
 
   Question {
@@ -86,9 +94,15 @@ fn question_about(first: Doubt, request: Request, verdicts: Map<Kind, Verdict>) 
     reason: first.reason,
     items: items_among(request.selection, rankings),
     kinds: rankings.keys(),
-    options: ranked(first.options, rankings),
+    options: ranked(shared, rankings),
     request,
   }
+}
+
+// Someone who opens a menu wants one handler for as much as possible. Any other question has to
+// show all of a kind's options, or a hidden one would come up next time as an unseen rival.
+fn can_join(doubt: Doubt, shared: Set<Handler>) -> Bool {
+  if doubt.reason is :requested { doubt.options.has_any(shared) } else { doubt.options == shared }
 }
 
 fn items_among(selection: [Kind], rankings: Map<Kind, Set<Handler>>) -> List<Size> {

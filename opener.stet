@@ -39,6 +39,17 @@ pub fn resolve(
   decide(catalog, preferences, Request { action, selection: copy selection })
 }
 
+// Like resolve, but for an "Open with" menu: it asks even if there's a default or just one handler.
+// If some handlers can take all the items that can be handled, those are the options.
+pub fn offer(
+  catalog: Catalog,
+  preferences: Preferences,
+  action: Action,
+  selection: [Kind],
+) -> Decision {
+  decide(catalog, preferences, Request { action, selection: copy selection, wants_menu: true })
+}
+
 // Remembers the person's answer, and carries on with the selection, which may take another
 // question. Either scope records the options as seen.
 pub fn answer(

@@ -8,6 +8,7 @@ pub type Reason =
   | no_default  // Several handlers could do it, and the person hasn't settled on one.
   | unavailable(Handler)  // The one that they chose is blocked, or no longer registered for this.
   | new_rivals(current: Handler, rivals: Set<Handler>)  // They haven't seen these rivals.
+  | requested  // They asked to choose.
 
 pub type Verdict = assign(Handler) | ask(Doubt) | unhandled
 
@@ -50,6 +51,15 @@ pub fn verdict_for(
 
   if rivals.is_empty() { return :assign(current) }
   :ask(Doubt { reason: :new_rivals(current, rivals), options: led_by(current, options) })
+}
+
+// The verdict when the person has asked to choose, whatever their default is.
+pub fn menu_for(catalog: Catalog, preferences: Preferences, action: Action, kind: Kind) -> Verdict {
+  var options = candidates(catalog, preferences, action, kind)
+  if options.is_empty() { return :unhandled }
+  current = preferences.default_for(action, catalog.lineage(kind))
+  if current is some(handler) and options.has(handler) { options = led_by(handler, options) }
+  :ask(Doubt { reason: :requested, options })
 }
 
 // Things may have changed since the person picked a handler, while they answered other questions.

@@ -1,0 +1,51 @@
+import opener { Block, Preferences, answer, any_kind, offer, resolve, set_default }
+import ./desk { installed, question_in }
+
+test "a menu leads with the default, and choosing another once leaves it in place" {
+  catalog = installed()
+  var preferences = Preferences.new()
+  set_default(catalog, edit preferences, "view", "image", "paint")
+  menu = question_in(offer(catalog, preferences, "view", ["png"]))
+  expect menu.reason == :requested and menu.options == ["paint", "gallery"]
+  expect answer(catalog, edit preferences, menu, "gallery", :once) is :handler("gallery")
+  expect resolve(catalog, preferences, "view", ["png"]) is :handler("paint")
+}
+
+test "a menu leaves out a blocked default, and is shown even for one handler" {
+  catalog = installed()
+  var preferences = Preferences.new()
+  set_default(catalog, edit preferences, "view", "image", "paint")
+  preferences.block(Block { handler: "paint" })
+  expect question_in(offer(catalog, preferences, "view", ["png"])).options == ["gallery"]
+  expect offer(catalog, preferences, "view", ["zip"]) is :unhandled
+}
+
+test "a menu for mixed items has the handlers that can take them all" {
+  var catalog = installed()
+  catalog.register("hex", "view", any_kind)
+  catalog.register("paint", "view", "text")
+  menu = question_in(offer(catalog, Preferences.new(), "view", ["png", "text"]))
+  expect menu.items == [0, 1] and menu.options == ["paint", "hex"]
+}
+
+test "if no handler can take them all, the rest get a menu of their own" {
+  catalog = installed()
+  var preferences = Preferences.new()
+  first = question_in(offer(catalog, preferences, "view", ["png", "text", "gif", "zip"]))
+  expect first.items == [0, 2]
+
+  second = question_in(answer(catalog, edit preferences, first, "paint", :once))
+  expect second.items == [1] and second.options == ["notes"]
+  expect answer(catalog, edit preferences, second, "notes", :once) is :split(split)
+    and split.unhandled == [3]
+}
+
+test "a handler that a menu left out hasn't been seen" {
+  var catalog = installed(), preferences = Preferences.new()
+  catalog.register("paint", "view", "text")
+  menu = question_in(offer(catalog, preferences, "view", ["png", "text"]))
+  expect answer(catalog, edit preferences, menu, "paint", :always) is :handler("paint")
+
+  question = question_in(resolve(catalog, preferences, "view", ["png"]))
+  expect question.reason == :new_rivals("paint", Set.of(["gallery"]))
+}
