@@ -1,4 +1,5 @@
 // What one person has decided. It refers to handlers by name, so it outlasts their registrations.
+import json { Json }
 import ./names { Action, Handler, Kind, Purpose, any_kind }
 
 // Rules a handler out for a kind and all that falls under it. With no action, it covers them all.
@@ -12,6 +13,9 @@ pub type Preferences {
   // changing one doesn't make a familiar rival look new.
   seen: Map<Purpose, Set<Handler>>,
 }
+
+// No field has a default, so a file that has lost its blocks is refused, and doesn't lift them.
+pub Preferences is Json
 
 pub fn Preferences.new() -> Preferences { Preferences { blocks: [], defaults: Map(), seen: Map() } }
 
