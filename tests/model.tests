@@ -1,0 +1,217 @@
+// Runs long random sessions through both the package and a slow model of NOTES.md's rules. The
+// model keeps plain lists, and calls nothing of the package's.
+import json
+import opener { Action, Block, Catalog, Decision, Handler, Kind, Preferences, Question, Scope }
+import random
+
+const actions: List<Action> = ["view", "edit"]
+const handlers: List<Handler> = ["a", "b", "c", "d"]
+const kinds: List<Kind> = ["svg", "png", "image", "text", "*"]
+
+fn lineage_of(kind: Kind) -> List<Kind> {
+  match Str(kind) {
+    "svg" => ["svg", "image", "text", "*"]
+    "png" => ["png", "image", "*"]
+    "*" => ["*"]
+    else => [kind, "*"]
+  }
+}
+
+data Fact { handler: Handler, action: Action, kind: Kind }
+
+data Model {
+  registered: List<Fact> = [],
+  blocks: List<Block> = [],
+  defaults: List<Fact> = [],  // The newest is first.
+  shown: List<Fact> = [],
+}
+
+fn nearest(facts: [Fact], action: Action, kind: Kind) -> List<Fact> {
+  lineage_of(kind).flat_map(k => facts.filter(fact => fact.action == action and fact.kind == k))
+}
+
+fn Model.usable(self, action: Action, kind: Kind) -> List<Handler> {
+  handlers.filter(handler => {
+    is_blocked = @blocks.any(block => {
+      block.handler == handler
+        and (block.action else action) == action
+        and lineage_of(kind).has(block.kind)
+    })
+
+    not is_blocked and nearest(@registered, action, kind).any(fact => fact.handler == handler)
+  })
+}
+
+fn Model.show(edit self, options: [Handler], action: Action, kind: Kind) {
+  inherited = nearest(@defaults, action, kind).first()?.kind else kind
+  for handler in options {
+    @shown.push(Fact { handler, action, kind })
+    @shown.push(Fact { handler, action, kind: inherited })
+  }
+}
+
+// One selection on its way through its questions.
+data Errand { action: Action, selection: List<Kind>, is_menu: Bool, picks: Map<Kind, Handler> }
+
+type Fate = goes_to(Handler) | asked(opener.Reason) | left
+
+fn Model.fate(self, errand: Errand, kind: Kind) -> Fate {
+  usable = @usable(errand.action, kind)
+  if usable.is_empty() { return :left }
+  if errand.picks.get(kind) is some(pick) {
+    return if usable.has(pick) { :goes_to(pick) } else { :asked(:unavailable(pick)) }
+  }
+
+  if errand.is_menu { return :asked(:requested) }
+  defaults = nearest(@defaults, errand.action, kind)
+  current = defaults.first()?.handler else {
+    return if usable.size == 1 { :goes_to(usable[0]) } else { :asked(:no_default) }
+  }
+
+  if not usable.has(current) { return :asked(:unavailable(current)) }
+  shown = nearest(@shown, errand.action, kind).map(fact => fact.handler)
+  unseen = usable.filter(handler => not shown.has(handler))
+  if unseen.is_empty() { :goes_to(current) } else { :asked(:new_rivals(current, Set.of(unseen))) }
+}
+
+fn Model.expect_decision(self, errand: Errand, decision: Decision) {
+  fates = errand.selection.map(kind => @fate(errand, kind))
+  match decision {
+    :unhandled => expect fates.all(fate => fate == :left)
+    :handler(handler) => expect fates.size > 0 and fates.all(fate => fate == :goes_to(handler))
+    :ask(question) => @expect_question(errand, question)
+    :split(split) => {
+      expect fates.any(fate => fate != fates[0])
+      expect split.assigned.values().flat_map(items => items).size + split.unhandled.size
+        == fates.size
+
+      for item, fate in fates {
+        match fate {
+          :goes_to(handler) => expect split.assigned[handler].has(item)
+          :left => expect split.unhandled.has(item)
+          :asked(_) => panic("item {item} should have been asked about")
+        }
+      }
+    }
+  }
+}
+
+fn Model.expect_question(self, errand: Errand, question: Question) {
+  usable = question.kinds.map(kind => @usable(errand.action, kind))
+  expect question.action == errand.action
+  expect question.options.size > 0
+  expect question.options.sorted() == handlers.filter(h => usable.all(list => list.has(h)))
+  expect question.reason is :requested or usable.all(list => list == usable[0])
+  expect question.items.size > 0
+  expect question.kinds == Set.of(question.items.map(item => errand.selection[item])).keys()
+  for item, kind in errand.selection {
+    expect question.items.count(other => other == item) == Int(question.kinds.has(kind))
+    if question.kinds.has(kind) { expect @fate(errand, kind) == :asked(question.reason) }
+  }
+}
+
+data World {
+  rng: random.Rng,
+  catalog: Catalog = Catalog.new(),
+  preferences: Preferences = Preferences.new(),
+  model: Model = Model {},
+
+  // Several questions stay open while other things happen, as they would in several windows.
+  open: List<(Errand, Question)> = [],
+}
+
+fn World.follow(edit self, errand: Errand, decision: Decision) {
+  @model.expect_decision(errand, decision)
+  if decision is :ask(question) { @open.push((errand, question)) }
+  if @open.size > 3 { @open.remove(0) }
+}
+
+fn World.select(edit self, action: Action) {
+  selection = List.filled_by(@rng.below(5), _ => kinds[@rng.below(kinds.size)])
+  errand = Errand { action, selection, is_menu: @rng.below(4) == 0, picks: Map() }
+  decision = if errand.is_menu {
+    opener.offer(@catalog, @preferences, action, selection)
+  } else {
+    opener.resolve(@catalog, @preferences, action, selection)
+  }
+
+  @follow(errand, decision)
+}
+
+fn World.answer(edit self, handler: Handler) {
+  if @open.is_empty() { return }
+  (errand, question) = @open.remove(@rng.below(@open.size))
+  action = errand.action
+  scope: Scope = if @rng.below(2) == 0 { :once } else { :always }
+  is_fine = question.options.has(handler)
+    and question.kinds.all(kind => @model.usable(action, kind).has(handler))
+
+  decision = opener.answer(@catalog, edit @preferences, question, handler, scope) catch _ {
+    expect not is_fine
+    return @follow(errand, opener.refresh(@catalog, @preferences, question))
+  }
+
+  expect is_fine
+  var next = errand
+  for kind in question.kinds { @model.show(question.options, action, kind) }
+  for kind in question.kinds {
+    next.picks[kind] = handler
+    if scope == :always { @model.defaults.insert(0, Fact { handler, action, kind }) }
+  }
+
+  @follow(next, decision)
+}
+
+fn World.set_default(edit self, fact: Fact) {
+  Fact { handler, action, kind } = fact
+  usable = @model.usable(action, kind)
+  opener.set_default(@catalog, edit @preferences, action, kind, handler) catch _ {
+    expect not usable.has(handler)
+    return
+  }
+
+  expect usable.has(handler)
+  @model.show(usable, action, kind)
+  @model.defaults.insert(0, fact)
+}
+
+fn World.step(edit self) {
+  handler = handlers[@rng.below(handlers.size)]
+  action = actions[@rng.below(actions.size)]
+  kind = kinds[@rng.below(kinds.size)]
+  match @rng.below(24) {
+    0..=3 => {
+      @catalog.register(handler, action, kind, priority: @rng.below(3))
+      @model.registered.push(Fact { handler, action, kind })
+    }
+    4 => {
+      @catalog.unregister(handler)
+      @model.registered.retain(fact => fact.handler != handler)
+    }
+    5 => {
+      block = Block { handler, kind, action: if @rng.below(2) == 0 { none } else { action } }
+      @preferences.block(block)
+      @model.blocks.push(block)
+    }
+    6 => if @rng.choice(@model.blocks) is some(block) {
+      expect @preferences.unblock(block)
+      @model.blocks.retain(other => other != block)
+    }
+    7 => @set_default(Fact { handler, action, kind })
+    8 | 9 => {
+      @preferences.clear_default(action, kind)
+      @model.defaults.retain(fact => fact.action != action or fact.kind != kind)
+    }
+    10 => @preferences = json.decode_saved<Preferences>(json.encode(@preferences))
+    11..=17 => @select(action)
+    else => @answer(handler)
+  }
+}
+
+test "every decision in a long session agrees with the model" (seed: u64) {
+  var world = World { rng: random.new(seed) }
+  world.catalog.add_parent("svg", "image")
+  world.catalog.add_parent("svg", "text")
+  world.catalog.add_parent("png", "image")
+  for _ in 0..300 { world.step() }
+}
