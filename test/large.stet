@@ -1,0 +1,63 @@
+// Resolves a million items against far more kinds and handlers than a desktop has.
+import opener { Block, Catalog, Handler, Kind, Preferences }
+
+const families = 20
+const kind_count = 5000
+const handler_count = 2000
+const item_count = 1_000_000
+
+// Each family of kinds has a hundred handlers, each of which also registers for 50 of its kinds.
+fn installed() -> Catalog {
+  var catalog = Catalog.new()
+  for kind in 0..kind_count { catalog.add_parent(kind_at(kind), family_of(kind)) }
+  for number in 0..handler_count {
+    handler = handler_at(number)
+    catalog.register(handler, "view", family_of(number))
+    for i in 0..50 {
+      catalog.register(handler, "view", kind_at(number + i * families))
+    }
+  }
+
+  catalog
+}
+
+fn kind_at(number: Int) -> Kind { Kind("kind {number}") }
+fn family_of(number: Int) -> Kind { Kind("family {number % families}") }
+fn handler_at(number: Int) -> Handler { Handler("handler {number}") }
+
+fn main() {
+  started = Clock.monotonic()
+  catalog = installed()
+  var preferences = Preferences.new()
+  for number in 1000..handler_count { preferences.block(Block { handler: handler_at(number) }) }
+  selection = List.filled_by(item_count, item => kind_at(item % kind_count))
+  Console.print("setting up: {Clock.monotonic() - started}")
+
+  asked = Clock.monotonic()
+  var decision = opener.resolve(catalog, preferences, "view", selection), questions = 0
+  while decision is :ask(question) {
+    questions += 1
+    handler = handler_at(question.items[0] % families)
+    decision = opener.answer(catalog, edit preferences, question, handler, :always)
+  }
+
+  Console.print("{questions} questions: {Clock.monotonic() - asked}")
+  if questions != families { panic("there should be one question for each family") }
+
+  resolved = Clock.monotonic()
+  again = opener.resolve(catalog, preferences, "view", selection)
+  Console.print("from defaults: {Clock.monotonic() - resolved}")
+
+  :split(split) = again else panic("the defaults should have settled it")
+  for family in 0..families {
+    expected = List.filled_by(item_count / families, i => i * families + family)
+    if split.assigned[handler_at(family)] != expected { panic("family {family} went astray") }
+  }
+
+  single = Clock.monotonic()
+  for item in 0..1000 {
+    _ = opener.resolve(catalog, preferences, "view", selection[item..=item])
+  }
+
+  Console.print("one item: {(Clock.monotonic() - single) / 1000}")
+}
