@@ -27,11 +27,21 @@ pub fn Catalog.register(
   kind: Kind,
   priority: Int = 0,
 ) {
+  claim every other: Handler, purpose: Purpose {
+    is_new = other == handler and purpose == Purpose { action, kind }
+    @is_registered(other, purpose) == (is_new or (old self).is_registered(other, purpose))
+  }
+
   @priorities.get_or_insert(Purpose { action, kind }, Map()).set(handler, priority)
 }
 
 // Removes all of a handler's registrations, as when it's uninstalled or about to be updated.
 pub fn Catalog.unregister(edit self, handler: Handler) {
+  claim every other: Handler, purpose: Purpose {
+    @is_registered(other, purpose)
+      == (other != handler and (old self).is_registered(other, purpose))
+  }
+
   @priorities.retain((_, handlers) => handlers.size > 1 or not handlers.has(handler))
   for _, edit handlers in @priorities { handlers.swap_remove(handler) }
 }
@@ -39,6 +49,8 @@ pub fn Catalog.unregister(edit self, handler: Handler) {
 // Returns the handlers that registered for any kind in a lineage, blocked or not. Those with a
 // nearer kind come first.
 internal fn Catalog.handlers_for(self, action: Action, lineage: [Kind]) -> Set<Handler> {
+  claim every handler: Handler { result.has(handler) == @covers(handler, action, lineage) }
+
   var found = Set<Handler>()
   for kind in lineage {
     if @priorities.get(Purpose { action, kind }) is some(handlers) {
@@ -52,4 +64,12 @@ internal fn Catalog.handlers_for(self, action: Action, lineage: [Kind]) -> Set<H
 // A tie goes by name, so that the order in which plug-ins happen to load doesn't matter.
 fn by_priority(priorities: Map<Handler, Int>) -> List<Handler> {
   priorities.keys().sorted_by(handler => (-i128(priorities[handler]), handler))
+}
+
+pub spec fn Catalog.is_registered(self, handler: Handler, purpose: Purpose) -> Bool {
+  @priorities.get(purpose) is some(handlers) and handlers.has(handler)
+}
+
+pub spec fn Catalog.covers(self, handler: Handler, action: Action, lineage: [Kind]) -> Bool {
+  any kind in lineage { @is_registered(handler, Purpose { action, kind }) }
 }

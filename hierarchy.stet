@@ -18,25 +18,46 @@ pub fn Hierarchy.new() -> Hierarchy { Hierarchy {} }
 
 // Declares that a kind is a special case of another. Neither has to have been mentioned before.
 pub fn Hierarchy.add_parent(edit self, kind: Kind, parent: Kind) fails Cycle {
-  if @reachable_from(parent).has(kind) { fail Cycle { kind, parent } }
+  claim if succeeds { parent == any_kind or @is_parent(kind, parent) }
+  claim if fails { identical(self, old self) }
+  claim every a: Kind, b: Kind {
+    if (old self).is_parent(a, b) { @is_parent(a, b) }
+  }
+
+  if kind == any_kind or @reachable_from(parent).has(kind) { fail Cycle { kind, parent } }
+  if parent == any_kind { return }  // That's implied, and storing it would move it up the lineage.
   @parents.get_or_insert(kind, []).push_unique(parent)
 }
 
 // Returns the kind and all that it falls under, nearest first. Each kind comes before its own
 // parents, and equally near ones are in the order that they were declared.
 pub fn Hierarchy.lineage(self, kind: Kind) -> List<Kind> {
-  kinds = @reachable_from(kind).into_list()
+  claim result.has(kind) and result.has(any_kind)
+  claim every child in result {
+    every parent: Kind {
+      if @is_parent(child, parent) { result.has(parent) }
+    }
+  }
+
+  reached = @reachable_from(kind)
+  var kinds = reached.keys()
   distances = @longest_distances(kind, kinds)
-  kinds.sorted_by(each => distances[each])
+  kinds.sort_by(each => distances[each])
+  prove every each: Kind { kinds.has(each) == reached.has(each) }
+  kinds.push_unique(any_kind)
+  kinds
 }
 
-fn Hierarchy.parents_of(self, kind: Kind) -> List<Kind> {
-  if kind == any_kind { return [] }
-  declared = @parents.get(kind) else return [any_kind]
-  declared + [any_kind]
-}
+fn Hierarchy.parents_of(self, kind: Kind) -> List<Kind> { @parents.get(kind) else [] }
 
 fn Hierarchy.reachable_from(self, kind: Kind) -> Set<Kind> {
+  claim result.has(kind)
+  claim every child in result {
+    every parent: Kind {
+      if @is_parent(child, parent) { result.has(parent) }
+    }
+  }
+
   graph.reachable([kind], each => @parents_of(each))
 }
 
@@ -63,4 +84,9 @@ fn Hierarchy.longest_distances(self, start: Kind, kinds: [Kind]) -> Map<Kind, In
   }
 
   distances
+}
+
+// Whether this pair has been declared, apart from any_kind, which needs no declaring.
+pub spec fn Hierarchy.is_parent(self, kind: Kind, parent: Kind) -> Bool {
+  kind != any_kind and @parents.get(kind) is some(parents) and parents.has(parent)
 }

@@ -30,6 +30,8 @@ pub fn Preferences.unblock(edit self, block: Block) -> ignorable Bool {
 
 // Returns the handlers that are blocked for an action on any kind in a lineage.
 internal fn Preferences.blocked_for(self, action: Action, lineage: [Kind]) -> Set<Handler> {
+  claim every handler: Handler { result.has(handler) == @is_blocked(handler, action, lineage) }
+
   var blocked = Set<Handler>()
   for block in @blocks {
     if (block.action is none or block.action == action) and lineage.has(block.kind) {
@@ -77,4 +79,15 @@ internal fn Preferences.record_offer(
   }
 
   @seen.get_or_insert(Purpose { action, kind }, Set()).extend(offered)
+}
+
+pub spec fn Preferences.is_blocked(
+  self,
+  handler: Handler,
+  action: Action,
+  lineage: [Kind],
+) -> Bool {
+  any block in @blocks {
+    block.handler == handler and (block.action else action) == action and lineage.has(block.kind)
+  }
 }

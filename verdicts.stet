@@ -22,6 +22,10 @@ pub fn candidates(
   action: Action,
   kind: Kind,
 ) -> Set<Handler> {
+  claim every handler: Handler {
+    result.has(handler) == is_usable(catalog, preferences, handler, action, catalog.lineage(kind))
+  }
+
   lineage = catalog.lineage(kind)
   catalog.handlers_for(action, lineage).difference(preferences.blocked_for(action, lineage))
 }
@@ -70,3 +74,13 @@ pub fn verdict_on_pick(pick: Handler, options: Set<Handler>) -> Verdict {
 }
 
 fn led_by(first: Handler, options: Set<Handler>) -> Set<Handler> { Set.of([first]).union(options) }
+
+pub spec fn is_usable(
+  catalog: Catalog,
+  preferences: Preferences,
+  handler: Handler,
+  action: Action,
+  lineage: [Kind],
+) -> Bool {
+  catalog.covers(handler, action, lineage) and not preferences.is_blocked(handler, action, lineage)
+}
