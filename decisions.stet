@@ -3,6 +3,7 @@
 import ./catalog { Catalog }
 import ./names { Action, Handler, Kind }
 import ./preferences { Preferences }
+import ./rules { situation }
 import ./verdicts { Doubt, Reason, Verdict, candidates, menu_for, verdict_for, verdict_on_pick }
 
 pub type Decision =
@@ -58,6 +59,9 @@ pub fn decide(catalog: Catalog, preferences: Preferences, request: Request) -> D
 }
 
 fn verdict_in(catalog: Catalog, preferences: Preferences, request: Request, kind: Kind) -> Verdict {
+  claim situation(catalog, preferences, request.action, catalog.lineage(kind))
+    .allows(result, request.picks.get(kind), request.wants_menu)
+
   if request.picks.get(kind) is some(pick) {
     return verdict_on_pick(pick, candidates(catalog, preferences, request.action, kind))
   }

@@ -53,6 +53,8 @@ pub fn Preferences.clear_default(edit self, action: Action, kind: Kind) -> ignor
 
 // Returns the default of the nearest kind that has one, whether or not it's available.
 internal fn Preferences.default_for(self, action: Action, lineage: [Kind]) -> Handler? {
+  claim result == @nearest_default(action, lineage)
+
   kind = try @nearest_with_default(action, lineage)
   @defaults[Purpose { action, kind }]
 }
@@ -62,6 +64,8 @@ fn Preferences.nearest_with_default(self, action: Action, lineage: [Kind]) -> Ki
 }
 
 internal fn Preferences.has_seen(self, handler: Handler, action: Action, lineage: [Kind]) -> Bool {
+  claim result == @is_familiar(handler, action, lineage)
+
   lineage.any(kind => @seen.get(Purpose { action, kind }) is some(seen) and seen.has(handler))
 }
 
@@ -90,4 +94,22 @@ pub spec fn Preferences.is_blocked(
   any block in @blocks {
     block.handler == handler and (block.action else action) == action and lineage.has(block.kind)
   }
+}
+
+pub spec fn Preferences.nearest_default(self, action: Action, lineage: [Kind]) -> Handler? {
+  at = try lineage.find_where(kind => @defaults.has(Purpose { action, kind }))
+  @defaults.get(Purpose { action, kind: lineage[at] })
+}
+
+pub spec fn Preferences.was_offered(self, handler: Handler, purpose: Purpose) -> Bool {
+  @seen.get(purpose) is some(seen) and seen.has(handler)
+}
+
+pub spec fn Preferences.is_familiar(
+  self,
+  handler: Handler,
+  action: Action,
+  lineage: [Kind],
+) -> Bool {
+  any kind in lineage { @was_offered(handler, Purpose { action, kind }) }
 }

@@ -2,6 +2,7 @@
 import ./catalog { Catalog }
 import ./names { Action, Handler, Kind }
 import ./preferences { Preferences }
+import ./rules { situation }
 
 // Why the person is being asked.
 pub type Reason =
@@ -23,7 +24,8 @@ pub fn candidates(
   kind: Kind,
 ) -> Set<Handler> {
   claim every handler: Handler {
-    result.has(handler) == is_usable(catalog, preferences, handler, action, catalog.lineage(kind))
+    result.has(handler)
+      == situation(catalog, preferences, action, catalog.lineage(kind)).is_usable(handler)
   }
 
   lineage = catalog.lineage(kind)
@@ -36,6 +38,8 @@ pub fn verdict_for(
   action: Action,
   kind: Kind,
 ) -> Verdict {
+  claim situation(catalog, preferences, action, catalog.lineage(kind)).allows(result, none, false)
+
   options = candidates(catalog, preferences, action, kind)
   if options.is_empty() { return :unhandled }
 
@@ -59,6 +63,8 @@ pub fn verdict_for(
 
 // The verdict when the person has asked to choose, whatever their default is.
 pub fn menu_for(catalog: Catalog, preferences: Preferences, action: Action, kind: Kind) -> Verdict {
+  claim situation(catalog, preferences, action, catalog.lineage(kind)).allows(result, none, true)
+
   var options = candidates(catalog, preferences, action, kind)
   if options.is_empty() { return :unhandled }
   current = preferences.default_for(action, catalog.lineage(kind))
@@ -74,13 +80,3 @@ pub fn verdict_on_pick(pick: Handler, options: Set<Handler>) -> Verdict {
 }
 
 fn led_by(first: Handler, options: Set<Handler>) -> Set<Handler> { Set.of([first]).union(options) }
-
-pub spec fn is_usable(
-  catalog: Catalog,
-  preferences: Preferences,
-  handler: Handler,
-  action: Action,
-  lineage: [Kind],
-) -> Bool {
-  catalog.covers(handler, action, lineage) and not preferences.is_blocked(handler, action, lineage)
-}
