@@ -3,7 +3,7 @@
 import ./catalog { Catalog }
 import ./names { Action, Handler, Kind }
 import ./preferences { Preferences }
-import ./rules { situation }
+import ./rules { is_well_formed, mentions, situation }
 import ./verdicts { Doubt, Reason, Verdict, candidates, menu_for, verdict_for, verdict_on_pick }
 
 pub type Decision =
@@ -13,14 +13,14 @@ pub type Decision =
   | unhandled         // No item can be handled, or there are none.
 
 // Handlers are in the order of their first items, and each list is in the selection's order.
-pub data Split { assigned: Map<Handler, List<Size>>, unhandled: List<Size> }
+pub data Split { assigned: Map<Handler, List<Int>>, unhandled: List<Int> }
 
 pub type Question {
   pub readonly action: Action,
   pub readonly reason: Reason,
 
   // The items that an answer will settle, and their kinds without repeats.
-  pub readonly items: List<Size>,
+  pub readonly items: List<Int>,
   pub readonly kinds: List<Kind>,
 
   // Best first. Each of them can take all of those items.
@@ -38,15 +38,15 @@ pub data Request {
 }
 
 pub fn decide(catalog: Catalog, preferences: Preferences, request: Request) -> Decision {
-  var verdicts = Map<Kind, Verdict>()
-  for kind in request.selection {
-    if not verdicts.has(kind) {
-      verdicts[kind] = verdict_in(catalog, preferences, request, kind)
-    }
+  claim is_well_formed(result, request.selection.size)
+  claim every item, kind in request.selection {
+    situation(catalog, preferences, request.action, catalog.lineage(kind))
+      .accepts(result, item, request.picks.get(kind), request.wants_menu)
   }
 
-  for _, verdict in verdicts {
-    if verdict is :ask(doubt) { return :ask(question_about(doubt, request, verdicts)) }
+  verdicts = verdicts_in(catalog, preferences, request)
+  for kind, verdict in verdicts {
+    if verdict is :ask(doubt) { return :ask(question_about(kind, doubt, request, verdicts)) }
   }
 
   split = split_by(request.selection, verdicts)
@@ -56,6 +56,23 @@ pub fn decide(catalog: Catalog, preferences: Preferences, request: Request) -> D
   }
 
   :split(split)
+}
+
+fn verdicts_in(catalog: Catalog, preferences: Preferences, request: Request) -> Map<Kind, Verdict> {
+  claim every kind: Kind { result.has(kind) == request.selection.has(kind) }
+  claim every kind, verdict in result {
+    situation(catalog, preferences, request.action, catalog.lineage(kind))
+      .allows(verdict, request.picks.get(kind), request.wants_menu)
+  }
+
+  var verdicts = Map<Kind, Verdict>()
+  for kind in request.selection {
+    if not verdicts.has(kind) {
+      verdicts[kind] = verdict_in(catalog, preferences, request, kind)
+    }
+  }
+
+  verdicts
 }
 
 fn verdict_in(catalog: Catalog, preferences: Preferences, request: Request, kind: Kind) -> Verdict {
@@ -71,7 +88,29 @@ fn verdict_in(catalog: Catalog, preferences: Preferences, request: Request, kind
 }
 
 fn split_by(selection: [Kind], verdicts: Map<Kind, Verdict>) -> Split {
-  var assigned = Map<Handler, List<Size>>(), unhandled = List<Size>()
+  claim every item: Int {
+    mentions(result, item) == if 0 <= item < selection.size { 1 } else { 0 }
+  }
+
+  claim every item in result.unhandled {
+    0 <= item < selection.size and verdicts.get(selection[item]) is not some(:assign(_))
+  }
+
+  claim every handler, items in result.assigned {
+    items.size > 0 and every item in items {
+      0 <= item < selection.size and verdicts.get(selection[item]) == some(:assign(handler))
+    }
+  }
+
+  claim every item, kind in selection {
+    if verdicts.get(kind) is some(:assign(handler)) {
+      result.assigned.has(handler)
+    } else {
+      result.unhandled.has(item)
+    }
+  }
+
+  var assigned = Map<Handler, List<Int>>(), unhandled = List<Int>()
   for item, kind in selection {
     if verdicts[kind] is :assign(handler) {
       assigned.get_or_insert(handler, []).push(item)
@@ -84,9 +123,37 @@ fn split_by(selection: [Kind], verdicts: Map<Kind, Verdict>) -> Split {
 }
 
 // Asks about the first doubt, and as many others as can be settled by the same answer.
-fn question_about(first: Doubt, request: Request, verdicts: Map<Kind, Verdict>) -> Question {
+fn question_about(
+  first_kind: Kind,
+  first: Doubt,
+  request: Request,
+  verdicts: Map<Kind, Verdict>,
+) -> Question {
+  proved require verdicts.get(first_kind) is some(:ask(doubt)) and identical(doubt, first)
+  proved require first.options.size > 0
+  claim result.reason == first.reason
+  claim result.options.size > 0 and result.kinds.has(first_kind)
+  claim every item: Int {
+    result.items.has(item)
+      == (0 <= item < request.selection.size and result.kinds.has(request.selection[item]))
+  }
+
+  claim every kind in result.kinds {
+    verdicts.get(kind) is some(:ask(doubt))
+      and doubt.reason == first.reason
+      and every handler in result.options { doubt.options.has(handler) }
+  }
+
   var shared = first.options, rankings = Map<Kind, Set<Handler>>()
+  rankings[first_kind] = first.options
   for kind, verdict in verdicts {
+    invariant shared.size > 0 and rankings.has(first_kind)
+    invariant every joined, _ in rankings {
+      verdicts.get(joined) is some(:ask(doubt))
+        and doubt.reason == first.reason
+        and every handler in shared { doubt.options.has(handler) }
+    }
+
     if verdict is :ask(doubt) and doubt.reason == first.reason and can_join(doubt, shared) {
       shared.retain_all(doubt.options)
       rankings[kind] = doubt.options
@@ -106,11 +173,19 @@ fn question_about(first: Doubt, request: Request, verdicts: Map<Kind, Verdict>) 
 // Someone who opens a menu wants one handler for as much as possible. Any other question has to
 // show all of a kind's options, or a hidden one would come up next time as an unseen rival.
 fn can_join(doubt: Doubt, shared: Set<Handler>) -> Bool {
+  claim if result and shared.size > 0 {
+    any handler in shared { doubt.options.has(handler) }
+  }
+
   if doubt.reason is :requested { doubt.options.has_any(shared) } else { doubt.options == shared }
 }
 
-fn items_among(selection: [Kind], rankings: Map<Kind, Set<Handler>>) -> List<Size> {
-  var items = List<Size>()
+fn items_among(selection: [Kind], rankings: Map<Kind, Set<Handler>>) -> List<Int> {
+  claim every item: Int {
+    result.has(item) == (0 <= item < selection.size and rankings.has(selection[item]))
+  }
+
+  var items = List<Int>()
   for item, kind in selection {
     if rankings.has(kind) { items.push(item) }
   }
@@ -120,6 +195,8 @@ fn items_among(selection: [Kind], rankings: Map<Kind, Set<Handler>>) -> List<Siz
 
 // Orders the options by the sum of their places in each kind's own ranking, and then by name.
 fn ranked(options: Set<Handler>, rankings: Map<Kind, Set<Handler>>) -> List<Handler> {
+  claim result.size == options.size and every handler in result { options.has(handler) }
+
   var totals = Map<Handler, Int>()
   for _, ranking in rankings {
     for place in 0..ranking.size { totals.get_or_insert(ranking.key_at(place), 0) += place }

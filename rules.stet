@@ -1,5 +1,6 @@
 // What NOTES.md's rules mean, for claims to use. Nothing here is compiled.
 import ./catalog { Catalog }
+import ./decisions { Decision, Split }
 import ./names { Action, Handler, Kind }
 import ./preferences { Preferences }
 import ./verdicts { Reason, Verdict }
@@ -24,6 +25,10 @@ pub spec fn situation(
 pub spec fn Situation.is_usable(self, handler: Handler) -> Bool {
   @catalog.covers(handler, @action, @lineage)
     and not @preferences.is_blocked(handler, @action, @lineage)
+}
+
+spec fn Situation.is_hopeless(self) -> Bool {
+  every handler: Handler { not @is_usable(handler) }
 }
 
 spec fn Situation.current(self) -> Handler? { @preferences.nearest_default(@action, @lineage) }
@@ -61,9 +66,52 @@ pub spec fn Situation.may_ask(self, reason: Reason, pick: Handler?, wants_menu: 
 pub spec fn Situation.allows(self, verdict: Verdict, pick: Handler?, wants_menu: Bool) -> Bool {
   match verdict {
     :assign(handler) => @may_assign(handler, pick, wants_menu)
-    :unhandled => every handler: Handler { not @is_usable(handler) }
+    :unhandled => @is_hopeless()
     :ask(doubt) => @may_ask(doubt.reason, pick, wants_menu)
       and doubt.options.size > 0
       and every handler: Handler { doubt.options.has(handler) == @is_usable(handler) }
+  }
+}
+
+// Whether a decision does right by the item at one position, which is in this situation.
+pub spec fn Situation.accepts(
+  self,
+  decision: Decision,
+  item: Int,
+  pick: Handler?,
+  wants_menu: Bool,
+) -> Bool {
+  match decision {
+    :handler(handler) => @may_assign(handler, pick, wants_menu)
+    :unhandled => @is_hopeless()
+    :split(split) => (@is_hopeless() or not split.unhandled.has(item))
+      and every handler, items in split.assigned {
+        if items.has(item) { @may_assign(handler, pick, wants_menu) }
+      }
+    :ask(question) => if question.items.has(item) {
+      @may_ask(question.reason, pick, wants_menu)
+        and every handler in question.options { @is_usable(handler) }
+    } else {
+      true
+    }
+  }
+}
+
+// How many times a split mentions an item, under any handler or as unhandled.
+pub spec fn mentions(split: Split, item: Int) -> Int {
+  split.assigned.values().sum(items => items.count_of(item)) + split.unhandled.count_of(item)
+}
+
+// A split mentions each item once and nothing else, and a question can be answered.
+pub spec fn is_well_formed(decision: Decision, item_count: Int) -> Bool {
+  match decision {
+    :handler(_) => item_count > 0
+    :unhandled => true
+    :split(split) => every item: Int {
+      mentions(split, item) == if 0 <= item < item_count { 1 } else { 0 }
+    }
+    :ask(question) => question.options.size > 0
+      and question.items.size > 0
+      and every item in question.items { 0 <= item < item_count }
   }
 }

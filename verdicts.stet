@@ -8,7 +8,7 @@ import ./rules { situation }
 pub type Reason =
   | no_default  // Several handlers could do it, and the person hasn't settled on one.
   | unavailable(Handler)  // The one that they chose is blocked, or no longer registered for this.
-  | new_rivals(current: Handler, rivals: Set<Handler>)  // They haven't seen these rivals.
+  | new_rivals(current: Handler, rivals: List<Handler>)  // These are unseen, and sorted by name.
   | requested  // They asked to choose.
 
 pub type Verdict = assign(Handler) | ask(Doubt) | unhandled
@@ -58,7 +58,10 @@ pub fn verdict_for(
   })
 
   if rivals.is_empty() { return :assign(current) }
-  :ask(Doubt { reason: :new_rivals(current, rivals), options: led_by(current, options) })
+  :ask(Doubt {
+    reason: :new_rivals(current, rivals.keys().sorted()),
+    options: led_by(current, options),
+  })
 }
 
 // The verdict when the person has asked to choose, whatever their default is.

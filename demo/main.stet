@@ -71,7 +71,7 @@ fn show(question: Question, files: [File]) {
   preface = match question.reason {
     :no_default | :requested => ""
     :unavailable(handler) => "{handler} isn't available. "
-    :new_rivals(_, rivals) => "New: {listed(rivals.keys())}. "
+    :new_rivals(_, rivals) => "New: {listed(rivals)}. "
   }
 
   Console.print(
@@ -81,4 +81,4 @@ fn show(question: Question, files: [File]) {
 
 fn listed(handlers: [Handler]) -> Text { handlers.map(handler => Text(handler)).join(" / ") }
 fn names(files: [File]) -> Text { files.map(file => file.name).join(", ") }
-fn names_at(files: [File], items: [Size]) -> Text { names(items.map(item => files[item])) }
+fn names_at(files: [File], items: [Int]) -> Text { names(items.map(item => files[item])) }

@@ -31,7 +31,7 @@ test "a rival that registers while a question is open hasn't been seen" {
   expect answer(catalog, edit preferences, question, "paint", :always) is :handler("paint")
 
   next = question_in(resolve(catalog, preferences, "view", ["png"]))
-  expect next.reason == :new_rivals("paint", Set.of(["zoom"]))
+  expect next.reason == :new_rivals("paint", ["zoom"])
 }
 
 test "an option that was blocked or removed while the question was open is refused" {

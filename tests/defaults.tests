@@ -25,7 +25,7 @@ test "a new rival raises a question, in which the default comes first" {
   preferences = paint_for_images(catalog)
   catalog.register("player", "view", "gif", priority: 9)
   question = question_in(resolve(catalog, preferences, "view", ["gif"]))
-  expect question.reason == :new_rivals("paint", Set.of(["player"]))
+  expect question.reason == :new_rivals("paint", ["player"])
   expect question.options == ["paint", "player", "gallery"]
 }
 

@@ -47,5 +47,5 @@ test "a handler that a menu left out hasn't been seen" {
   expect answer(catalog, edit preferences, menu, "paint", :always) is :handler("paint")
 
   question = question_in(resolve(catalog, preferences, "view", ["png"]))
-  expect question.reason == :new_rivals("paint", Set.of(["gallery"]))
+  expect question.reason == :new_rivals("paint", ["gallery"])
 }

@@ -71,7 +71,7 @@ fn Model.fate(self, errand: Errand, kind: Kind) -> Fate {
   if not usable.has(current) { return :asked(:unavailable(current)) }
   shown = nearest(@shown, errand.action, kind).map(fact => fact.handler)
   unseen = usable.filter(handler => not shown.has(handler))
-  if unseen.is_empty() { :goes_to(current) } else { :asked(:new_rivals(current, Set.of(unseen))) }
+  if unseen.is_empty() { :goes_to(current) } else { :asked(:new_rivals(current, unseen)) }
 }
 
 fn Model.expect_decision(self, errand: Errand, decision: Decision) {

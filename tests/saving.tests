@@ -24,7 +24,7 @@ test "defaults, blocks and seen rivals survive a restart" {
 
   catalog.register("zoom", "view", "png")
   question = question_in(resolve(catalog, preferences, "view", ["png"]))
-  expect question.reason == :new_rivals("paint", Set.of(["zoom"]))
+  expect question.reason == :new_rivals("paint", ["zoom"])
 }
 
 test "a damaged file is refused, and isn't read as having no blocks" {
