@@ -1,7 +1,7 @@
 // What's installed: the kinds of content, and the handlers that have registered for them. It holds
 // nothing personal, so one catalog can serve many people.
 import ./hierarchy { Cycle, Hierarchy }
-import ./names { Action, Handler, Kind, Purpose }
+import ./names { Action, Handler, Kind, Purpose, any_kind }
 
 pub type Catalog {
   hierarchy: Hierarchy = Hierarchy.new(),
@@ -16,7 +16,16 @@ pub fn Catalog.add_parent(edit self, kind: Kind, parent: Kind) fails Cycle {
 }
 
 // Returns the kind and all that it falls under, nearest first.
-pub fn Catalog.lineage(self, kind: Kind) -> List<Kind> { @hierarchy.lineage(kind) }
+pub fn Catalog.lineage(self, kind: Kind) -> List<Kind> {
+  claim result.has(kind) and result.has(any_kind)
+  claim every child in result {
+    every parent: Kind {
+      if @hierarchy.is_parent(child, parent) { result.has(parent) }
+    }
+  }
+
+  @hierarchy.lineage(kind)
+}
 
 // Says that a handler can perform an action on a kind, and on all that falls under it. A priority
 // only orders a list, and never takes a choice away from the person. Registering again replaces it.

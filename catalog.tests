@@ -1,5 +1,3 @@
-import ./names { any_kind }
-
 fn Catalog.viewers(self, kind: Kind) -> List<Handler> {
   @handlers_for("view", @lineage(kind)).into_list()
 }

@@ -1,8 +1,9 @@
 // Checks what a person has chosen, and remembers it.
 import ./catalog { Catalog }
-import ./decisions { Decision, Question, decide }
-import ./names { Action, Handler, Kind }
+import ./decisions { Question }
+import ./names { Action, Handler, Kind, Purpose }
 import ./preferences { Preferences }
+import ./rules { situation }
 import ./verdicts { candidates }
 
 // How long an answer holds: for this selection, or as the default for the question's kinds.
@@ -20,13 +21,38 @@ Refusal is Shown {
   }
 }
 
-pub fn answer(
+pub fn remember_answer(
   catalog: Catalog,
   edit preferences: Preferences,
   question: Question,
   handler: Handler,
   scope: Scope,
-) -> Decision fails Refusal {
+) fails Refusal {
+  claim succeeds
+    == (question.options.has(handler) and every kind in question.kinds {
+      situation(catalog, old preferences, question.action, catalog.lineage(kind)).is_usable(handler)
+    })
+
+  claim if fails { identical(preferences, old preferences) }
+  claim preferences.blocks == old preferences.blocks
+  claim if scope == :once { identical(preferences.defaults, old preferences.defaults) }
+  claim if succeeds and scope == :always {
+    every purpose: Purpose {
+      is_answered = purpose.action == question.action and question.kinds.has(purpose.kind)
+      preferences.defaults.get(purpose)
+        == if is_answered { some(handler) } else { (old preferences.defaults).get(purpose) }
+    }
+  }
+
+  claim preferences.has_only_learned(old preferences, question.options)
+  claim if succeeds {
+    every kind in question.kinds {
+      every option in question.options {
+        preferences.was_offered(option, Purpose { action: question.action, kind })
+      }
+    }
+  }
+
   if not question.options.has(handler) { fail :not_offered(handler) }
 
   // The handler may have been blocked or removed while the question was open.
@@ -40,13 +66,9 @@ pub fn answer(
     preferences.record_offer(question.options, action, kind, catalog.lineage(kind))
   }
 
-  var request = question.request
-  for kind in question.kinds {
-    request.picks[kind] = handler
-    if scope == :always { preferences.set_default(action, kind, handler) }
+  if scope == :always {
+    for kind in question.kinds { preferences.set_default(action, kind, handler) }
   }
-
-  decide(catalog, preferences, request)
 }
 
 pub fn set_default(
@@ -56,6 +78,14 @@ pub fn set_default(
   kind: Kind,
   handler: Handler,
 ) fails Refusal {
+  claim succeeds
+    == situation(catalog, old preferences, action, catalog.lineage(kind)).is_usable(handler)
+  claim if fails { identical(preferences, old preferences) }
+  claim preferences.blocks == old preferences.blocks
+  claim if succeeds {
+    preferences.defaults.get(Purpose { action, kind }) == handler
+  }
+
   options = candidates(catalog, preferences, action, kind)
   if not options.has(handler) { fail :unavailable(handler) }
   preferences.record_offer(options.keys(), action, kind, catalog.lineage(kind))

@@ -37,8 +37,23 @@ pub data Request {
   picks: Map<Kind, Handler> = Map(),
 }
 
+internal fn Question.request_after(self, pick: Handler) -> Request {
+  claim identical(result, Request { ..@request, picks: result.picks })
+  claim every kind: Kind {
+    result.picks.get(kind) == if @kinds.has(kind) { some(pick) } else { @request.picks.get(kind) }
+  }
+
+  var request = @request
+  for kind in @kinds { request.picks[kind] = pick }
+  request
+}
+
 pub fn decide(catalog: Catalog, preferences: Preferences, request: Request) -> Decision {
   claim is_well_formed(result, request.selection.size)
+  claim if result is :ask(question) {
+    question.action == request.action and identical(question.request, request)
+  }
+
   claim every item, kind in request.selection {
     situation(catalog, preferences, request.action, catalog.lineage(kind))
       .accepts(result, item, request.picks.get(kind), request.wants_menu)
@@ -131,6 +146,7 @@ fn question_about(
 ) -> Question {
   proved require verdicts.get(first_kind) is some(:ask(doubt)) and identical(doubt, first)
   proved require first.options.size > 0
+  claim result.action == request.action and identical(result.request, request)
   claim result.reason == first.reason
   claim result.options.size > 0 and result.kinds.has(first_kind)
   claim every item: Int {

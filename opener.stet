@@ -59,7 +59,8 @@ pub fn answer(
   handler: Handler,
   scope: Scope,
 ) -> Decision fails Refusal {
-  choices.answer(catalog, edit preferences, question, handler, scope)
+  choices.remember_answer(catalog, edit preferences, question, handler, scope)
+  decide(catalog, preferences, question.request_after(handler))
 }
 
 // Decides a question's selection afresh, and keeps the answers that led up to it. Call it if

@@ -19,10 +19,25 @@ pub Preferences is Json
 
 pub fn Preferences.new() -> Preferences { Preferences { blocks: [], defaults: Map(), seen: Map() } }
 
-pub fn Preferences.block(edit self, block: Block) { @blocks.push_unique(block) }
+pub fn Preferences.block(edit self, block: Block) {
+  claim every other: Block {
+    @blocks.has(other) == (other == block or (old @blocks).has(other))
+  }
+
+  claim identical(self, Preferences { ..old self, blocks: @blocks })
+
+  @blocks.push_unique(block)
+}
 
 // Lifts exactly this block, and returns whether it was there. Others on the handler still apply.
 pub fn Preferences.unblock(edit self, block: Block) -> ignorable Bool {
+  claim result == (old @blocks).has(block)
+  claim every other: Block {
+    @blocks.has(other) == (other != block and (old @blocks).has(other))
+  }
+
+  claim identical(self, Preferences { ..old self, blocks: @blocks })
+
   was_there = @blocks.has(block)
   @blocks.retain(other => other != block)
   was_there
@@ -78,6 +93,10 @@ internal fn Preferences.record_offer(
   kind: Kind,
   lineage: [Kind],
 ) {
+  claim identical(self, Preferences { ..old self, seen: @seen })
+  claim every handler in offered { @was_offered(handler, Purpose { action, kind }) }
+  claim @has_only_learned(old self, offered)
+
   if @nearest_with_default(action, lineage) is some(nearest) {
     @seen.get_or_insert(Purpose { action, kind: nearest }, Set()).extend(offered)
   }
@@ -112,4 +131,15 @@ pub spec fn Preferences.is_familiar(
   lineage: [Kind],
 ) -> Bool {
   any kind in lineage { @was_offered(handler, Purpose { action, kind }) }
+}
+
+// Nothing that had been seen is forgotten, and nothing else counts as seen unless it was offered.
+pub spec fn Preferences.has_only_learned(self, before: Preferences, offered: [Handler]) -> Bool {
+  every handler: Handler, purpose: Purpose {
+    if before.was_offered(handler, purpose) {
+      @was_offered(handler, purpose)
+    } else {
+      offered.has(handler) or not @was_offered(handler, purpose)
+    }
+  }
 }

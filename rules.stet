@@ -33,7 +33,7 @@ spec fn Situation.is_hopeless(self) -> Bool {
 
 spec fn Situation.current(self) -> Handler? { @preferences.nearest_default(@action, @lineage) }
 
-spec fn Situation.is_new_rival(self, handler: Handler) -> Bool {
+pub spec fn Situation.is_new_rival(self, handler: Handler) -> Bool {
   @is_usable(handler)
     and @current() != handler
     and not @preferences.is_familiar(handler, @action, @lineage)

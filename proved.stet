@@ -1,0 +1,156 @@
+// The harm that must never happen, stated of the calls that other programs make. This file is only
+// here for its proofs, and can't be imported.
+import ./names { Action, Handler, Kind, Purpose }
+import ./catalog { Catalog }
+import ./choices { Scope }
+import ./decisions { Decision, Question }
+import ./opener { answer, offer, refresh, resolve }
+import ./preferences { Block, Preferences }
+import ./rules { is_well_formed, situation }
+
+spec fn gives(decision: Decision, item: Int, handler: Handler) -> Bool {
+  match decision {
+    :handler(chosen) => chosen == handler
+    :split(split) => split.assigned.get(handler) is some(items) and items.has(item)
+    :ask(_) | :unhandled => false
+  }
+}
+
+spec fn asks_about(decision: Decision, item: Int) -> Bool {
+  decision is :ask(question) and question.items.has(item)
+}
+
+spec fn gives_or_offers(decision: Decision, item: Int, handler: Handler) -> Bool {
+  gives(decision, item, handler)
+    or (decision is :ask(question) and question.items.has(item) and question.options.has(handler))
+}
+
+// No block is ignored, and no handler is given something that it didn't register for.
+spec fn is_harmless(
+  decision: Decision,
+  item: Int,
+  catalog: Catalog,
+  blocks: [Block],
+  action: Action,
+  lineage: [Kind],
+) -> Bool {
+  (every block in blocks {
+    if (block.action is none or block.action == action) and lineage.has(block.kind) {
+      not gives_or_offers(decision, item, block.handler)
+    }
+  })
+    and every handler: Handler {
+      if gives_or_offers(decision, item, handler) {
+        any kind in lineage { catalog.is_registered(handler, Purpose { action, kind }) }
+      }
+    }
+}
+
+pub fn first_decision_is_safe(
+  catalog: Catalog,
+  preferences: Preferences,
+  action: Action,
+  selection: [Kind],
+  wants_menu: Bool,
+) -> Decision {
+  claim is_well_formed(result, selection.size)
+  claim every item, kind in selection {
+    is_harmless(result, item, catalog, preferences.blocks, action, catalog.lineage(kind))
+  }
+
+  if wants_menu { return offer(catalog, preferences, action, selection) }
+  resolve(catalog, preferences, action, selection)
+}
+
+// The question may have been made with any other catalog and preferences.
+pub fn later_decision_is_safe(
+  catalog: Catalog,
+  edit preferences: Preferences,
+  question: Question,
+  reply: (Handler, Scope)?,
+) -> Decision {
+  spec request = question.request
+
+  claim if succeeds { is_well_formed(result, request.selection.size) }
+  claim if succeeds {
+    every item, kind in request.selection {
+      is_harmless(
+        result,
+        item,
+        catalog,
+        old preferences.blocks,
+        request.action,
+        catalog.lineage(kind),
+      )
+    }
+  }
+
+  (handler, scope) = reply else return refresh(catalog, preferences, question)
+  answer(catalog, edit preferences, question, handler, scope)
+}
+
+// A default is never passed over in silence, and never questioned without a cause.
+pub fn default_is_respected(
+  catalog: Catalog,
+  preferences: Preferences,
+  action: Action,
+  selection: [Kind],
+  item: Size,
+  current: Handler,
+) -> Decision {
+  require item < selection.size
+  spec lineage = catalog.lineage(selection[item])
+  spec here = situation(catalog, preferences, action, lineage)
+
+  claim if preferences.nearest_default(action, lineage) == current {
+    every other: Handler { other == current or not gives(result, item, other) }
+  }
+
+  claim if preferences.nearest_default(action, lineage) == current and asks_about(result, item) {
+    not here.is_usable(current) or any rival: Handler {
+      rival != current
+        and here.is_usable(rival)
+        and not preferences.is_familiar(rival, action, lineage)
+    }
+  }
+
+  decision = resolve(catalog, preferences, action, selection)
+  prove here.accepts(decision, item, none, false)
+  prove if asks_about(decision, item)
+      and decision is :ask(question)
+      and question.reason is :new_rivals(_, rivals) {
+    here.is_new_rival(rivals[0])
+  }
+
+  decision
+}
+
+// Once a handler has been on offer for a kind, it's never a new rival for it, whatever is
+// installed.
+pub fn answered_rivals_are_not_new(
+  catalog: Catalog,
+  edit preferences: Preferences,
+  question: Question,
+  reply: (Handler, Scope),
+  later: Catalog,
+  kind: Kind,
+) -> Decision {
+  require question.kinds.has(kind)
+  claim if succeeds and result is :ask(next) and next.reason is :new_rivals(_, rivals) {
+    every rival in rivals { not question.options.has(rival) }
+  }
+
+  _ = answer(catalog, edit preferences, question, reply.0, reply.1)
+  selection: List<Kind> = [kind]
+  decision = resolve(later, preferences, question.action, selection)
+  lineage = later.lineage(kind)
+  spec here = situation(later, preferences, question.action, lineage)
+  prove lineage.has(kind)
+  prove every option in question.options {
+    preferences.is_familiar(option, question.action, lineage)
+  }
+
+  prove selection[0] == kind and here.accepts(decision, 0, none, false)
+  prove if decision is :ask(next) { next.items[0] == 0 and next.items.has(0) }
+  decision
+}
