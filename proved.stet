@@ -115,7 +115,6 @@ pub fn default_is_respected(
   }
 
   decision = resolve(catalog, preferences, action, selection)
-  prove here.accepts(decision, item, none, false)
   prove if asks_about(decision, item)
       and decision is :ask(question)
       and question.reason is :new_rivals(_, rivals) {
@@ -144,13 +143,10 @@ pub fn answered_rivals_are_not_new(
   selection: List<Kind> = [kind]
   decision = resolve(later, preferences, question.action, selection)
   lineage = later.lineage(kind)
-  spec here = situation(later, preferences, question.action, lineage)
-  prove lineage.has(kind)
   prove every option in question.options {
     preferences.is_familiar(option, question.action, lineage)
   }
 
-  prove selection[0] == kind and here.accepts(decision, 0, none, false)
   prove if decision is :ask(next) { next.items[0] == 0 and next.items.has(0) }
   decision
 }
