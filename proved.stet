@@ -5,7 +5,7 @@ import ./catalog { Catalog }
 import ./choices { Scope }
 import ./decisions { Decision, Question }
 import ./opener { answer, offer, refresh, resolve }
-import ./preferences { Block, Preferences }
+import ./preferences { Preferences }
 import ./rules { is_well_formed, situation }
 
 spec fn gives(decision: Decision, item: Int, handler: Handler) -> Bool {
@@ -25,25 +25,33 @@ spec fn gives_or_offers(decision: Decision, item: Int, handler: Handler) -> Bool
     or (decision is :ask(question) and question.items.has(item) and question.options.has(handler))
 }
 
-// No block is ignored, and no handler is given something that it didn't register for.
+spec fn leaves(decision: Decision, item: Int) -> Bool {
+  decision is :unhandled or (decision is :split(split) and split.unhandled.has(item))
+}
+
+// No block is ignored, no handler is given something that it didn't register for, and no item is
+// left that could have been handled.
 spec fn is_harmless(
   decision: Decision,
   item: Int,
   catalog: Catalog,
-  blocks: [Block],
+  preferences: Preferences,
   action: Action,
   lineage: [Kind],
 ) -> Bool {
-  (every block in blocks {
+  respects_blocks = every block in preferences.blocks {
     if (block.action is none or block.action == action) and lineage.has(block.kind) {
       not gives_or_offers(decision, item, block.handler)
     }
-  })
-    and every handler: Handler {
-      if gives_or_offers(decision, item, handler) {
-        any kind in lineage { catalog.is_registered(handler, Purpose { action, kind }) }
-      }
-    }
+  }
+
+  respects_registrations = every handler: Handler {
+    if gives_or_offers(decision, item, handler) { catalog.covers(handler, action, lineage) }
+  }
+
+  is_left_needlessly =
+    leaves(decision, item) and not situation(catalog, preferences, action, lineage).is_hopeless()
+  respects_blocks and respects_registrations and not is_left_needlessly
 }
 
 pub fn first_decision_is_safe(
@@ -55,7 +63,7 @@ pub fn first_decision_is_safe(
 ) -> Decision {
   claim is_well_formed(result, selection.size)
   claim every item, kind in selection {
-    is_harmless(result, item, catalog, preferences.blocks, action, catalog.lineage(kind))
+    is_harmless(result, item, catalog, preferences, action, catalog.lineage(kind))
   }
 
   if wants_menu { return offer(catalog, preferences, action, selection) }
@@ -71,17 +79,11 @@ pub fn later_decision_is_safe(
 ) -> Decision {
   spec request = question.request
 
+  claim preferences.blocks == old preferences.blocks
   claim if succeeds { is_well_formed(result, request.selection.size) }
   claim if succeeds {
     every item, kind in request.selection {
-      is_harmless(
-        result,
-        item,
-        catalog,
-        old preferences.blocks,
-        request.action,
-        catalog.lineage(kind),
-      )
+      is_harmless(result, item, catalog, preferences, request.action, catalog.lineage(kind))
     }
   }
 
@@ -122,6 +124,28 @@ pub fn default_is_respected(
   }
 
   decision
+}
+
+// An answer changes no more than the person meant it to.
+pub fn answer_has_no_side_effects(
+  catalog: Catalog,
+  edit preferences: Preferences,
+  question: Question,
+  handler: Handler,
+  scope: Scope,
+) {
+  claim if fails { identical(preferences, old preferences) }
+  claim preferences.has_only_learned(old preferences, question.options)
+  claim every purpose: Purpose {
+    is_answered = purpose.action == question.action and question.kinds.has(purpose.kind)
+    if succeeds and scope == :always and is_answered {
+      preferences.defaults.get(purpose) == handler
+    } else {
+      preferences.defaults.get(purpose) == (old preferences.defaults).get(purpose)
+    }
+  }
+
+  _ = answer(catalog, edit preferences, question, handler, scope)
 }
 
 // Once a handler has been on offer for a kind, it's never a new rival for it, whatever is

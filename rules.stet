@@ -27,7 +27,7 @@ pub spec fn Situation.is_usable(self, handler: Handler) -> Bool {
     and not @preferences.is_blocked(handler, @action, @lineage)
 }
 
-spec fn Situation.is_hopeless(self) -> Bool {
+pub spec fn Situation.is_hopeless(self) -> Bool {
   every handler: Handler { not @is_usable(handler) }
 }
 
@@ -68,7 +68,7 @@ pub spec fn Situation.allows(self, verdict: Verdict, pick: Handler?, wants_menu:
     :assign(handler) => @may_assign(handler, pick, wants_menu)
     :unhandled => @is_hopeless()
     :ask(doubt) => @may_ask(doubt.reason, pick, wants_menu)
-      and doubt.options.size > 0
+      and doubt.options.size >= (if doubt.reason is :no_default { 2 } else { 1 })
       and every handler: Handler { doubt.options.has(handler) == @is_usable(handler) }
   }
 }
