@@ -17,3 +17,28 @@
    rival that I haven't seen.
 5. My default is never swapped for another handler without asking me.
 6. Choosing a handler just this once leaves my defaults as they were.
+
+## Other rules
+- Names are compared exactly. A host that uses MIME types should lower their case and drop their
+  parameters first. A kind that was never declared falls under `any_kind` alone.
+- The nearest kind's default applies. A kind is nearer than its own parents, and between equally
+  near ones, the parent that was declared first wins.
+- If that default is unavailable, a broader one doesn't step in. The default is kept, and works
+  again once its handler is back or unblocked.
+- A block on a kind covers all that falls under it, and beats any default, however narrow.
+- For one kind, options are ranked with the default first, then by the nearest registered kind, then
+  by the highest priority, then by name. For several, they go by the sum of those places, then by
+  name.
+- Rank never settles a choice: with several handlers and no default, the person is asked.
+- Kinds share a question if they have the same options for the same reason. Questions come in the
+  selection's order. Nothing is assigned, or reported as unhandled, until the last is answered.
+- A menu starts with the first item that can be handled, and takes in each later kind that leaves
+  some handler able to take them all. Any others get a further menu.
+- `:always` sets the default for exactly the question's kinds, and not for a broader one.
+- A handler has been seen for an action on a kind if it was on offer at a choice for that kind, for
+  a broader one, or for one that was then inheriting its default from either. That's never
+  forgotten.
+- `set_default` counts as a choice among all the handlers that could then take that kind.
+- If an earlier answer's handler becomes unavailable before the selection's last answer, the person
+  is asked about those items again.
+- An empty selection is `:unhandled`.

@@ -1,4 +1,105 @@
 # opener
 
 Picks a handler for an action on typed items, from registrations and remembered choices, and decides
-when a person should be asked again.
+when a person should be asked again. It's for editors, file managers and plug-in hosts. It only
+decides: your program shows the dialogs, starts the handlers and saves the preferences.
+
+Add it with `stet add PATH/TO/opener acme/opener`.
+
+```stet
+import acme/opener { Catalog, Preferences }
+
+fn main() {
+  var catalog = Catalog.new(), preferences = Preferences.new()
+  catalog.add_parent("image/png", "image")
+  catalog.register("Gallery", "view", "image")
+  catalog.register("Paint", "view", "image")
+  catalog.register("Notes", "view", "text")
+
+  // A selection lists each item's kind, and a decision refers to the items by position.
+  var decision = opener.resolve(catalog, preferences, "view", ["image/png", "text", "video"])
+  while decision is :ask(question) {
+    chosen = question.options[0]  // Show these in a dialog, with question.reason.
+    decision = opener.answer(catalog, edit preferences, question, chosen, :always)
+  }
+
+  match decision {
+    :handler(handler) => Console.print("{handler} takes everything")
+    :split(split) => {
+      for handler, items in split.assigned { Console.print("{handler} takes {items}") }
+      Console.print("nothing takes {split.unhandled}")
+    }
+    :unhandled => Console.print("nothing takes any of it")
+    :ask(_) => {}  // The loop has dealt with these.
+  }
+}
+```
+```
+Gallery takes [0]
+Notes takes [1]
+nothing takes [2]
+```
+demo/main.stet is a longer example, with new rivals, blocks and a restart.
+
+## The calls
+A `Catalog` holds what's installed, and `Preferences` hold what one person has decided. Actions,
+kinds and handlers are names that you choose. Literals work as they are, and other text is converted
+as in `Kind(text)`. Every kind falls under `any_kind`, which is `"*"`.
+
+| Call | What it does |
+|-|-|
+| `catalog.add_parent(kind, parent)` | Puts a kind under another. It may have several parents. Fails on a cycle. |
+| `catalog.lineage(kind)` | Lists a kind and all that it falls under, nearest first. |
+| `catalog.register(handler, action, kind, priority: 0)` | Registers a handler for a kind and all under it. |
+| `catalog.unregister(handler)` | Removes all of its registrations. What people decided about it is kept. |
+| `resolve(catalog, preferences, action, selection)` | Returns one handler, a split, a question, or `:unhandled`. |
+| `offer(catalog, preferences, action, selection)` | The same for an "Open with" menu, so it asks even if there's a default. |
+| `answer(catalog, edit preferences, question, handler, scope)` | Takes an answer, `:once` or `:always`, and returns the next decision. Fails if the handler wasn't offered, or has since been blocked or removed. |
+| `refresh(catalog, preferences, question)` | Decides afresh and keeps earlier answers. Call it if `answer` fails, or if the person blocks an option from the dialog. |
+| `set_default(catalog, edit preferences, action, kind, handler)` | Sets a default for a kind and all under it. Fails if the handler can't take that kind, or is blocked. |
+| `preferences.clear_default(action, kind)` | Forgets one. `preferences.defaults` lists them. |
+| `preferences.block(block)`, `unblock(block)` | Takes a `Block { handler }`, which an `action` or a `kind` can narrow. `preferences.blocks` lists them. |
+
+A `Question` has its `options`, best first, the `items` and `kinds` that an answer will settle, its
+`action` and its `reason`. If the person closes the dialog, just drop it.
+
+Save preferences with `json.encode(preferences)`, after any answer or other change, and read them
+with `json.decode_saved<Preferences>(text)`.
+
+For each kind of item, counting only handlers that are registered for it and aren't blocked:
+
+| Situation | Outcome |
+|-|-|
+| There's no handler | The item is unhandled |
+| No default, and one handler | That handler |
+| No default, and several | A question, for the reason `:no_default` |
+| The default isn't among them | A question, `:unavailable(handler)` |
+| A rival of the default hasn't been seen | A question, `:new_rivals(current, rivals)` |
+| Otherwise | The default |
+
+NOTES.md has the finer rules, such as how options are ranked.
+
+## What's proved
+These hold for any catalog, preferences and selection, of calls that return. Most are stated in
+proved.stet, and rules.stet defines the table above.
+- A handler is never chosen or offered for an item that a block covers, or that it didn't register
+  for. That holds too if the block came while a question was open.
+- A split has each item exactly once, and an item is only unhandled if no unblocked handler can take it.
+- `resolve` never gives an item with a default to another handler. It asks about that item only if
+  the default is unavailable, or has a rival that hasn't been seen.
+- A handler that was offered in an answered question isn't then a new rival for that question's
+  kinds, and an answer marks no other handler as seen.
+- `:once` leaves the defaults alone, `:always` changes just those of the question's kinds, and a
+  refused answer changes nothing.
+- A kind's lineage has everything that it was declared to fall under, however indirectly.
+
+## What's only tested
+- That a lineage has nothing more, and its order, which decides whose default is nearest.
+- Refusing cycles, ranking options, and grouping kinds into questions that show all of their options.
+- That a rival which was seen for an inherited default counts as seen for its other kinds.
+- That answering leads to an end, and that saved preferences read back.
+- That no call panics. Indexes and lookups that aren't proved safe are checked at run time.
+
+Long random sessions, with several questions open at once, are compared with a plain model.
+test/large.stet uses 5,000 kinds, 2,000 handlers and 1,000 blocks. With those, one item took about
+50 µs, and a million took about 0.25 s for each call.
