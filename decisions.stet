@@ -4,7 +4,7 @@ import ./catalog { Catalog }
 import ./names { Action, Handler, Kind }
 import ./preferences { Preferences }
 import ./rules { is_well_formed, mentions, situation }
-import ./verdicts { Doubt, Reason, Verdict, candidates, menu_for, verdict_for, verdict_on_pick }
+import ./verdicts { Doubt, Reason, Verdict, menu_for, verdict_for, verdict_on_pick }
 
 pub type Decision =
   | handler(Handler)  // This handler takes every item.
@@ -95,7 +95,7 @@ fn verdict_in(catalog: Catalog, preferences: Preferences, request: Request, kind
     .allows(result, request.picks.get(kind), request.wants_menu)
 
   if request.picks.get(kind) is some(pick) {
-    return verdict_on_pick(pick, candidates(catalog, preferences, request.action, kind))
+    return verdict_on_pick(catalog, preferences, request.action, kind, pick)
   }
 
   if request.wants_menu { return menu_for(catalog, preferences, request.action, kind) }

@@ -68,18 +68,40 @@ pub fn verdict_for(
 pub fn menu_for(catalog: Catalog, preferences: Preferences, action: Action, kind: Kind) -> Verdict {
   claim situation(catalog, preferences, action, catalog.lineage(kind)).allows(result, none, true)
 
-  var options = candidates(catalog, preferences, action, kind)
+  options = default_first(catalog, preferences, action, kind)
   if options.is_empty() { return :unhandled }
-  current = preferences.default_for(action, catalog.lineage(kind))
-  if current is some(handler) and options.has(handler) { options = led_by(handler, options) }
   :ask(Doubt { reason: :requested, options })
 }
 
 // Things may have changed since the person picked a handler, while they answered other questions.
-pub fn verdict_on_pick(pick: Handler, options: Set<Handler>) -> Verdict {
+pub fn verdict_on_pick(
+  catalog: Catalog,
+  preferences: Preferences,
+  action: Action,
+  kind: Kind,
+  pick: Handler,
+) -> Verdict {
+  options = default_first(catalog, preferences, action, kind)
   if options.has(pick) { return :assign(pick) }
   if options.is_empty() { return :unhandled }
   :ask(Doubt { reason: :unavailable(pick), options })
+}
+
+// Returns a kind's candidates, led by its default if that's among them.
+fn default_first(
+  catalog: Catalog,
+  preferences: Preferences,
+  action: Action,
+  kind: Kind,
+) -> Set<Handler> {
+  claim every handler: Handler {
+    result.has(handler)
+      == situation(catalog, preferences, action, catalog.lineage(kind)).is_usable(handler)
+  }
+
+  options = candidates(catalog, preferences, action, kind)
+  current = preferences.default_for(action, catalog.lineage(kind)) else return options
+  if options.has(current) { led_by(current, options) } else { options }
 }
 
 fn led_by(first: Handler, options: Set<Handler>) -> Set<Handler> { Set.of([first]).union(options) }

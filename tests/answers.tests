@@ -1,4 +1,4 @@
-import opener { Block, Preferences, Scope, answer, refresh, resolve, set_default }
+import opener { Block, Preferences, Scope, answer, offer, refresh, resolve, set_default }
 import ./desk { installed, question_in }
 
 test "always sets a default for each of the question's kinds, and once sets none" {
@@ -67,6 +67,17 @@ test "an earlier answer is asked again if its handler is blocked before the last
   preferences.block(Block { handler: "paint" })
   third = question_in(answer(catalog, edit preferences, second, "vim", :once))
   expect third.reason == :unavailable("paint") and third.options == ["gallery"]
+}
+
+test "when an earlier answer is asked again, the default still comes first" {
+  var catalog = installed(), preferences = Preferences.new()
+  catalog.register("zoom", "view", "image")
+  set_default(catalog, edit preferences, "view", "image", "zoom")
+  first = question_in(offer(catalog, preferences, "view", ["png", "text"]))
+  second = question_in(answer(catalog, edit preferences, first, "paint", :once))
+  catalog.unregister("paint")
+  third = question_in(answer(catalog, edit preferences, second, "notes", :once))
+  expect third.reason == :unavailable("paint") and third.options == ["zoom", "gallery"]
 }
 
 test "refreshing a question drops a blocked option, and keeps the earlier answers" {

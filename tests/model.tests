@@ -17,10 +17,11 @@ fn lineage_of(kind: Kind) -> List<Kind> {
   }
 }
 
-data Fact { handler: Handler, action: Action, kind: Kind }
+// Only a registration has a priority.
+data Fact { handler: Handler, action: Action, kind: Kind, priority: Int = 0 }
 
 data Model {
-  registered: List<Fact> = [],
+  registered: List<Fact> = [],  // The newest is first.
   blocks: List<Block> = [],
   defaults: List<Fact> = [],  // The newest is first.
   shown: List<Fact> = [],
@@ -39,6 +40,25 @@ fn Model.usable(self, action: Action, kind: Kind) -> List<Handler> {
     })
 
     not is_blocked and nearest(@registered, action, kind).any(fact => fact.handler == handler)
+  })
+}
+
+// The usable handlers for one kind, best first.
+fn Model.ranking(self, action: Action, kind: Kind) -> List<Handler> {
+  current = nearest(@defaults, action, kind).first()?.handler
+  registered = nearest(@registered, action, kind)
+  @usable(action, kind).sorted_by(handler => {
+    fact = registered.first_where(fact => fact.handler == handler) else panic("it's usable")
+    distance = lineage_of(kind).find(fact.kind) else panic("it's in the lineage")
+    (current != handler, distance, -fact.priority, handler)
+  })
+}
+
+// The handlers that can take all of some kinds, best first.
+fn Model.options(self, action: Action, asked: [Kind]) -> List<Handler> {
+  rankings = asked.map(kind => @ranking(action, kind))
+  handlers.filter(handler => rankings.all(ranking => ranking.has(handler))).sorted_by(handler => {
+    (rankings.sum(ranking => ranking.find(handler) else panic("it's in them all")), handler)
   })
 }
 
@@ -100,7 +120,7 @@ fn Model.expect_question(self, errand: Errand, question: Question) {
   usable = question.kinds.map(kind => @usable(errand.action, kind))
   expect question.action == errand.action
   expect question.options.size > 0
-  expect question.options.sorted() == handlers.filter(h => usable.all(list => list.has(h)))
+  expect question.options == @options(errand.action, question.kinds)
   expect question.reason is :requested or usable.all(list => list == usable[0])
   expect question.items.size > 0
   expect question.kinds == Set.of(question.items.map(item => errand.selection[item])).keys()
@@ -163,7 +183,7 @@ fn World.answer(edit self, handler: Handler) {
 }
 
 fn World.set_default(edit self, fact: Fact) {
-  Fact { handler, action, kind } = fact
+  Fact { handler, action, kind, .. } = fact
   usable = @model.usable(action, kind)
   opener.set_default(@catalog, edit @preferences, action, kind, handler) catch _ {
     expect not usable.has(handler)
@@ -181,8 +201,9 @@ fn World.step(edit self) {
   kind = kinds[@rng.below(kinds.size)]
   match @rng.below(24) {
     0..=3 => {
-      @catalog.register(handler, action, kind, priority: @rng.below(3))
-      @model.registered.push(Fact { handler, action, kind })
+      priority = @rng.below(3)
+      @catalog.register(handler, action, kind, priority)
+      @model.registered.insert(0, Fact { handler, action, kind, priority })
     }
     4 => {
       @catalog.unregister(handler)
