@@ -21,8 +21,9 @@
 ## Other rules
 - Names are compared exactly. A host that uses MIME types should lower their case and drop their
   parameters first. A kind that was never declared falls under `any_kind` alone.
-- The nearest kind's default applies. A kind is nearer than its own parents, and between equally
-  near ones, the parent that was declared first wins.
+- The nearest kind's default applies. A kind is as far off as the longest chain of parents that
+  leads to it, so it's nearer than its own parents. Between equally near ones, the one with the
+  shortest chain wins, and then the one that's reached through the parent that was declared first.
 - If that default is unavailable, a broader one doesn't step in. The default is kept, and works
   again once its handler is back or unblocked.
 - A block on a kind covers all that falls under it, and beats any default, however narrow.

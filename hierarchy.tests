@@ -19,6 +19,15 @@ test "a shortcut doesn't put a broad kind ahead of a narrow one" {
   expect hierarchy.lineage("c") == ["c", "source", "text", any_kind]
 }
 
+test "between equally near ancestors, a shortcut wins, and then the first parent's" {
+  var hierarchy = hierarchy_of([("svg", "image"), ("svg", "xml"), ("xml", "text")])
+  hierarchy.add_parent("image", "media")
+  expect hierarchy.lineage("svg") == ["svg", "image", "xml", "media", "text", any_kind]
+
+  hierarchy.add_parent("svg", "text")
+  expect hierarchy.lineage("svg") == ["svg", "image", "xml", "text", "media", any_kind]
+}
+
 test "a cycle is refused, and changes nothing" {
   var hierarchy = hierarchy_of([("c", "source"), ("source", "text")])
   kind: Kind = each("text", "c", "*")

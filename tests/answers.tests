@@ -99,3 +99,22 @@ test "with questions open in two windows, the later answer wins and both offers 
   expect answer(catalog, edit preferences, older, "paint", :always) is :handler("paint")
   expect resolve(catalog, preferences, "view", ["png"]) is :handler("paint")
 }
+
+test "an option is refused if its kind came under a block while the question was open" {
+  var catalog = installed(), preferences = Preferences.new()
+  preferences.block(Block { handler: "paint", kind: "secret" })
+  question = question_in(resolve(catalog, preferences, "view", ["png"]))
+  catalog.add_parent("image", "secret")
+  expect answer(catalog, edit preferences, question, "paint", :always) fails :unavailable("paint")
+  expect refresh(catalog, preferences, question) is :handler("gallery")
+}
+
+test "a rival that a new parent brings while a question is open hasn't been seen" {
+  var catalog = installed(), preferences = Preferences.new()
+  question = question_in(resolve(catalog, preferences, "view", ["png"]))
+  catalog.add_parent("png", "text")
+  expect answer(catalog, edit preferences, question, "paint", :always) is :handler("paint")
+
+  next = question_in(resolve(catalog, preferences, "view", ["png"]))
+  expect next.reason == :new_rivals("paint", ["notes"])
+}

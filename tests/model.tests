@@ -6,29 +6,53 @@ import random
 
 const actions: List<Action> = ["view", "edit"]
 const handlers: List<Handler> = ["a", "b", "c", "d"]
-const kinds: List<Kind> = ["svg", "png", "image", "text", "*"]
+const kinds: List<Kind> = ["svg", "png", "image", "xml", "text", "*"]
 
-fn lineage_of(kind: Kind) -> List<Kind> {
-  match Str(kind) {
-    "svg" => ["svg", "image", "text", "*"]
-    "png" => ["png", "image", "*"]
-    "*" => ["*"]
-    else => [kind, "*"]
+data Link { kind: Kind, parent: Kind }
+
+// A way up the hierarchy. It names each link by its place in the order of declaring.
+data Route { links: List<Int>, end: Kind }
+
+fn routes_from(links: [Link], kind: Kind) -> List<Route> {
+  var routes: List<Route> = [Route { links: [], end: kind }]
+  for place, link in links {
+    if link.kind != kind { continue }
+    for rest in routes_from(links, link.parent) {
+      routes.push(Route { links: [place] + rest.links, end: rest.end })
+    }
   }
+
+  routes
+}
+
+// A kind is as far off as its longest route. A tie goes to the shorter route, and then to the one
+// that sets out through the parent that was declared first.
+fn lineage_of(links: [Link], kind: Kind) -> List<Kind> {
+  routes = routes_from(links, kind).sorted_by(route => (route.links.size, route.links))
+  var lineage = List<Kind>(), longest = Map<Kind, Int>()
+  for route in routes {
+    if route.end == "*" { continue }
+    lineage.push_unique(route.end)
+    longest[route.end] = route.links.size
+  }
+
+  lineage.sorted_by(end => longest[end]) + ["*"]
 }
 
 // Only a registration has a priority.
 data Fact { handler: Handler, action: Action, kind: Kind, priority: Int = 0 }
 
 data Model {
+  links: List<Link> = [],
+  lineages: Map<Kind, List<Kind>> = Map.of(kinds, kind => (kind, lineage_of([], kind))),
   registered: List<Fact> = [],  // The newest is first.
   blocks: List<Block> = [],
   defaults: List<Fact> = [],  // The newest is first.
   shown: List<Fact> = [],
 }
 
-fn nearest(facts: [Fact], action: Action, kind: Kind) -> List<Fact> {
-  lineage_of(kind).flat_map(k => facts.filter(fact => fact.action == action and fact.kind == k))
+fn Model.nearest(self, facts: [Fact], action: Action, kind: Kind) -> List<Fact> {
+  @lineages[kind].flat_map(k => facts.filter(fact => fact.action == action and fact.kind == k))
 }
 
 fn Model.usable(self, action: Action, kind: Kind) -> List<Handler> {
@@ -36,20 +60,20 @@ fn Model.usable(self, action: Action, kind: Kind) -> List<Handler> {
     is_blocked = @blocks.any(block => {
       block.handler == handler
         and (block.action else action) == action
-        and lineage_of(kind).has(block.kind)
+        and @lineages[kind].has(block.kind)
     })
 
-    not is_blocked and nearest(@registered, action, kind).any(fact => fact.handler == handler)
+    not is_blocked and @nearest(@registered, action, kind).any(fact => fact.handler == handler)
   })
 }
 
 // The usable handlers for one kind, best first.
 fn Model.ranking(self, action: Action, kind: Kind) -> List<Handler> {
-  current = nearest(@defaults, action, kind).first()?.handler
-  registered = nearest(@registered, action, kind)
+  current = @nearest(@defaults, action, kind).first()?.handler
+  registered = @nearest(@registered, action, kind)
   @usable(action, kind).sorted_by(handler => {
     fact = registered.first_where(fact => fact.handler == handler) else panic("it's usable")
-    distance = lineage_of(kind).find(fact.kind) else panic("it's in the lineage")
+    distance = @lineages[kind].find(fact.kind) else panic("it's in the lineage")
     (current != handler, distance, -fact.priority, handler)
   })
 }
@@ -63,7 +87,7 @@ fn Model.options(self, action: Action, asked: [Kind]) -> List<Handler> {
 }
 
 fn Model.show(edit self, options: [Handler], action: Action, kind: Kind) {
-  inherited = nearest(@defaults, action, kind).first()?.kind else kind
+  inherited = @nearest(@defaults, action, kind).first()?.kind else kind
   for handler in options {
     @shown.push(Fact { handler, action, kind })
     @shown.push(Fact { handler, action, kind: inherited })
@@ -83,13 +107,13 @@ fn Model.fate(self, errand: Errand, kind: Kind) -> Fate {
   }
 
   if errand.is_menu { return :asked(:requested) }
-  defaults = nearest(@defaults, errand.action, kind)
+  defaults = @nearest(@defaults, errand.action, kind)
   current = defaults.first()?.handler else {
     return if usable.size == 1 { :goes_to(usable[0]) } else { :asked(:no_default) }
   }
 
   if not usable.has(current) { return :asked(:unavailable(current)) }
-  shown = nearest(@shown, errand.action, kind).map(fact => fact.handler)
+  shown = @nearest(@shown, errand.action, kind).map(fact => fact.handler)
   unseen = usable.filter(handler => not shown.has(handler))
   if unseen.is_empty() { :goes_to(current) } else { :asked(:new_rivals(current, unseen)) }
 }
@@ -132,6 +156,7 @@ fn Model.expect_question(self, errand: Errand, question: Question) {
 
 data World {
   rng: random.Rng,
+  can_add_parents: Bool,
   catalog: Catalog = Catalog.new(),
   preferences: Preferences = Preferences.new(),
   model: Model = Model {},
@@ -195,11 +220,23 @@ fn World.set_default(edit self, fact: Fact) {
   @model.defaults.insert(0, fact)
 }
 
+fn World.add_parent(edit self, kind: Kind, parent: Kind) {
+  is_cycle = @model.lineages[parent].has(kind)
+  @catalog.add_parent(kind, parent) catch cycle {
+    expect is_cycle and cycle == opener.Cycle { kind, parent }
+    return
+  }
+
+  expect not is_cycle
+  @model.links.push_unique(Link { kind, parent })
+  @model.lineages = Map.of(kinds, start => (start, lineage_of(@model.links, start)))
+}
+
 fn World.step(edit self) {
   handler = handlers[@rng.below(handlers.size)]
   action = actions[@rng.below(actions.size)]
   kind = kinds[@rng.below(kinds.size)]
-  match @rng.below(24) {
+  match @rng.below(26) {
     0..=3 => {
       priority = @rng.below(3)
       @catalog.register(handler, action, kind, priority)
@@ -225,14 +262,27 @@ fn World.step(edit self) {
     }
     10 => @preferences = json.decode_saved<Preferences>(json.encode(@preferences))
     11..=17 => @select(action)
+    18 | 19 => if @can_add_parents { @add_parent(kind, kinds[@rng.below(kinds.size)]) }
     else => @answer(handler)
   }
 }
 
+fn World.run(edit self) {
+  for _ in 0..300 {
+    @step()
+    for kind in kinds { expect @catalog.lineage(kind) == @model.lineages[kind] }
+  }
+}
+
 test "every decision in a long session agrees with the model" (seed: u64) {
-  var world = World { rng: random.new(seed) }
-  world.catalog.add_parent("svg", "image")
-  world.catalog.add_parent("svg", "text")
-  world.catalog.add_parent("png", "image")
-  for _ in 0..300 { world.step() }
+  var world = World { rng: random.new(seed), can_add_parents: false }
+  world.add_parent("svg", "image")
+  world.add_parent("svg", "text")
+  world.add_parent("png", "image")
+  world.run()
+}
+
+test "it still agrees if the hierarchy grows, even while questions are open" (seed: u64) {
+  var world = World { rng: random.new(seed), can_add_parents: true }
+  world.run()
 }
