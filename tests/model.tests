@@ -123,35 +123,56 @@ fn Model.expect_decision(self, errand: Errand, decision: Decision) {
   match decision {
     :unhandled => expect fates.all(fate => fate == :left)
     :handler(handler) => expect fates.size > 0 and fates.all(fate => fate == :goes_to(handler))
-    :ask(question) => @expect_question(errand, question)
+    :ask(question) => {
+      first = fates.first_where(fate => fate is :asked(_))
+      some(:asked(reason)) = first else panic("there's nothing to ask about")
+      @expect_question(errand, reason, question)
+    }
     :split(split) => {
       expect fates.any(fate => fate != fates[0])
-      expect split.assigned.values().flat_map(items => items).size + split.unhandled.size
-        == fates.size
-
+      var assigned = Map<Handler, List<Int>>(), unhandled = List<Int>()
       for item, fate in fates {
         match fate {
-          :goes_to(handler) => expect split.assigned[handler].has(item)
-          :left => expect split.unhandled.has(item)
+          :goes_to(handler) => assigned.get_or_insert(handler, []).push(item)
+          :left => unhandled.push(item)
           :asked(_) => panic("item {item} should have been asked about")
         }
       }
+
+      expect split.assigned.into_list() == assigned.into_list() and split.unhandled == unhandled
     }
   }
 }
 
-fn Model.expect_question(self, errand: Errand, question: Question) {
-  usable = question.kinds.map(kind => @usable(errand.action, kind))
-  expect question.action == errand.action
+// The first kind that's in doubt for a reason, and each later one that can share its question.
+fn Model.kinds_to_ask(self, errand: Errand, reason: opener.Reason) -> List<Kind> {
+  var asked = List<Kind>()
+  for kind in errand.selection {
+    if asked.has(kind) or @fate(errand, kind) != :asked(reason) { continue }
+    can_share = if reason == :requested {
+      @options(errand.action, asked + [kind]).size > 0
+    } else {
+      asked.all(other => @usable(errand.action, other) == @usable(errand.action, kind))
+    }
+
+    if can_share { asked.push(kind) }
+  }
+
+  asked
+}
+
+fn Model.expect_question(self, errand: Errand, reason: opener.Reason, question: Question) {
+  expect question.action == errand.action and question.reason == reason
+  expect question.kinds == @kinds_to_ask(errand, reason)
   expect question.options.size > 0
   expect question.options == @options(errand.action, question.kinds)
-  expect question.reason is :requested or usable.all(list => list == usable[0])
-  expect question.items.size > 0
-  expect question.kinds == Set.of(question.items.map(item => errand.selection[item])).keys()
+
+  var items = List<Int>()
   for item, kind in errand.selection {
-    expect question.items.count(other => other == item) == Int(question.kinds.has(kind))
-    if question.kinds.has(kind) { expect @fate(errand, kind) == :asked(question.reason) }
+    if question.kinds.has(kind) { items.push(item) }
   }
+
+  expect question.items == items
 }
 
 data World {
@@ -236,7 +257,7 @@ fn World.step(edit self) {
   handler = handlers[@rng.below(handlers.size)]
   action = actions[@rng.below(actions.size)]
   kind = kinds[@rng.below(kinds.size)]
-  match @rng.below(26) {
+  match @rng.below(27) {
     0..=3 => {
       priority = @rng.below(3)
       @catalog.register(handler, action, kind, priority)
@@ -257,12 +278,16 @@ fn World.step(edit self) {
     }
     7 => @set_default(Fact { handler, action, kind })
     8 | 9 => {
-      @preferences.clear_default(action, kind)
+      cleared = @model.defaults.first_where(fact => fact.action == action and fact.kind == kind)
+      expect @preferences.clear_default(action, kind) == cleared?.handler
       @model.defaults.retain(fact => fact.action != action or fact.kind != kind)
     }
     10 => @preferences = json.decode_saved<Preferences>(json.encode(@preferences))
     11..=17 => @select(action)
     18 | 19 => if @can_add_parents { @add_parent(kind, kinds[@rng.below(kinds.size)]) }
+    20 => if @rng.choice(@open) is some((errand, question)) {
+      @follow(errand, opener.refresh(@catalog, @preferences, question))
+    }
     else => @answer(handler)
   }
 }
