@@ -8,15 +8,26 @@ pub type Catalog {
   priorities: Map<Purpose, Map<Handler, Int>> = Map(),
 }
 
-pub fn Catalog.new() -> Catalog { Catalog {} }
+pub fn Catalog.new() -> Catalog {
+  claim every kind: Kind, parent: Kind { not result.hierarchy.is_parent(kind, parent) }
+  claim every handler: Handler, purpose: Purpose { not result.is_registered(handler, purpose) }
+
+  Catalog {}
+}
 
 // Declares that a kind is a special case of another. Neither has to have been mentioned before.
 pub fn Catalog.add_parent(edit self, kind: Kind, parent: Kind) fails Cycle {
+  claim fails == (old self).falls_under(parent, kind)
+  claim if fails { identical(self, old self) }
+  claim if succeeds { @hierarchy.has_only_added(old @hierarchy, kind, parent) }
+  claim identical(@priorities, old @priorities)
+
   @hierarchy.add_parent(kind, parent)
 }
 
 // Returns the kind and all that it falls under, nearest first.
 pub fn Catalog.lineage(self, kind: Kind) -> List<Kind> {
+  claim every other: Kind { result.has(other) == @falls_under(kind, other) }
   claim result.has(kind) and result.has(any_kind)
   claim every child in result {
     every parent: Kind {
@@ -41,6 +52,8 @@ pub fn Catalog.register(
     @is_registered(other, purpose) == (is_new or (old self).is_registered(other, purpose))
   }
 
+  claim identical(@hierarchy, old @hierarchy)
+
   @priorities.get_or_insert(Purpose { action, kind }, Map()).set(handler, priority)
 }
 
@@ -50,6 +63,8 @@ pub fn Catalog.unregister(edit self, handler: Handler) {
     @is_registered(other, purpose)
       == (other != handler and (old self).is_registered(other, purpose))
   }
+
+  claim identical(@hierarchy, old @hierarchy)
 
   @priorities.retain((_, handlers) => handlers.size > 1 or not handlers.has(handler))
   for _, edit handlers in @priorities { handlers.swap_remove(handler) }
@@ -73,6 +88,10 @@ internal fn Catalog.handlers_for(self, action: Action, lineage: [Kind]) -> Set<H
 // A tie goes by name, so that the order in which plug-ins happen to load doesn't matter.
 fn by_priority(priorities: Map<Handler, Int>) -> List<Handler> {
   priorities.keys().sorted_by(handler => (-i128(priorities[handler]), handler))
+}
+
+pub spec fn Catalog.falls_under(self, kind: Kind, other: Kind) -> Bool {
+  @hierarchy.falls_under(kind, other)
 }
 
 pub spec fn Catalog.is_registered(self, handler: Handler, purpose: Purpose) -> Bool {

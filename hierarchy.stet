@@ -1,9 +1,12 @@
 // Which kinds of content are special cases of which others. A kind may have several parents, as an
 // SVG file is both an image and XML.
+part proofs/ancestry
+
 import graph
 import ./names { Kind, any_kind }
 
 pub type Hierarchy { parents: Map<Kind, List<Kind>> = Map() }
+  claim not @parents.has(any_kind)
 
 // Two kinds can't each fall under the other, since neither's default could then take precedence.
 pub data Cycle { kind: Kind, parent: Kind }
@@ -14,15 +17,17 @@ Cycle is Shown {
   }
 }
 
-pub fn Hierarchy.new() -> Hierarchy { Hierarchy {} }
+pub fn Hierarchy.new() -> Hierarchy {
+  claim every kind: Kind, parent: Kind { not result.is_parent(kind, parent) }
+
+  Hierarchy {}
+}
 
 // Declares that a kind is a special case of another. Neither has to have been mentioned before.
 pub fn Hierarchy.add_parent(edit self, kind: Kind, parent: Kind) fails Cycle {
-  claim if succeeds { parent == any_kind or @is_parent(kind, parent) }
+  claim fails == (old self).falls_under(parent, kind)
   claim if fails { identical(self, old self) }
-  claim every a: Kind, b: Kind {
-    if (old self).is_parent(a, b) { @is_parent(a, b) }
-  }
+  claim if succeeds { @has_only_added(old self, kind, parent) }
 
   if kind == any_kind or @reachable_from(parent).has(kind) { fail Cycle { kind, parent } }
   if parent == any_kind { return }  // That's implied, and storing it would move it up the lineage.
@@ -32,6 +37,7 @@ pub fn Hierarchy.add_parent(edit self, kind: Kind, parent: Kind) fails Cycle {
 // Returns the kind and all that it falls under, nearest first. Each kind comes before its own
 // parents, and equally near ones are in the order that they were declared.
 pub fn Hierarchy.lineage(self, kind: Kind) -> List<Kind> {
+  claim every other: Kind { result.has(other) == @falls_under(kind, other) }
   claim result.has(kind) and result.has(any_kind)
   claim every child in result {
     every parent: Kind {
@@ -51,6 +57,7 @@ pub fn Hierarchy.lineage(self, kind: Kind) -> List<Kind> {
 fn Hierarchy.parents_of(self, kind: Kind) -> List<Kind> { @parents.get(kind) else [] }
 
 fn Hierarchy.reachable_from(self, kind: Kind) -> Set<Kind> {
+  claim every other: Kind { result.has(other) == @leads_to(kind, other) }
   claim result.has(kind)
   claim every child in result {
     every parent: Kind {
@@ -58,7 +65,10 @@ fn Hierarchy.reachable_from(self, kind: Kind) -> Set<Kind> {
     }
   }
 
-  graph.reachable([kind], each => @parents_of(each))
+  reached = graph.reachable([kind], each => @parents_of(each))
+  proof search_finds_only_ancestors(self, kind, reached.keys(), reached.size)
+  proof closed_list_has_every_ancestor(self, kind, reached.keys())
+  reached
 }
 
 // Counts the steps from start to each of the kinds that it reaches. With shortest paths, a shortcut
@@ -89,4 +99,32 @@ fn Hierarchy.longest_distances(self, start: Kind, kinds: [Kind]) -> Map<Kind, In
 // Whether this pair has been declared, apart from any_kind, which needs no declaring.
 pub spec fn Hierarchy.is_parent(self, kind: Kind, parent: Kind) -> Bool {
   kind != any_kind and @parents.get(kind) is some(parents) and parents.has(parent)
+}
+
+// Whether this pair is the only one that has been declared since before.
+pub spec fn Hierarchy.has_only_added(self, before: Hierarchy, kind: Kind, parent: Kind) -> Bool {
+  every a: Kind, b: Kind {
+    @is_parent(a, b) == (before.is_parent(a, b) or (a == kind and b == parent and b != any_kind))
+  }
+}
+
+// A kind falls under itself, any_kind, and whatever a chain of declared parents leads to.
+pub spec fn Hierarchy.falls_under(self, kind: Kind, other: Kind) -> Bool {
+  other == any_kind or @leads_to(kind, other)
+}
+
+// A spec's Int has no limit, unlike the one in `any count: Int`.
+spec data Steps { count: Int }
+
+spec fn Hierarchy.leads_to(self, kind: Kind, other: Kind) -> Bool {
+  opaque
+
+  any steps: Steps { @is_within(steps.count, kind, other) }
+}
+
+spec fn Hierarchy.is_within(self, steps: Int, kind: Kind, other: Kind) -> Bool {
+  if kind == other { return true }
+  steps > 0 and any child: Kind {
+    @is_parent(child, other) and @is_within(steps - 1, kind, child)
+  }
 }

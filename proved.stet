@@ -29,6 +29,29 @@ spec fn leaves(decision: Decision, item: Int) -> Bool {
   decision is :unhandled or (decision is :split(split) and split.unhandled.has(item))
 }
 
+// Whether a handler registered for the kind or one that it falls under, and no block covers that.
+// It goes by the parents that were declared, and not by what `lineage` returns.
+spec fn can_take(
+  handler: Handler,
+  catalog: Catalog,
+  preferences: Preferences,
+  action: Action,
+  kind: Kind,
+) -> Bool {
+  is_registered = any broader: Kind {
+    catalog.falls_under(kind, broader)
+      and catalog.is_registered(handler, Purpose { action, kind: broader })
+  }
+
+  is_blocked = any block in preferences.blocks {
+    block.handler == handler
+      and (block.action is none or block.action == action)
+      and catalog.falls_under(kind, block.kind)
+  }
+
+  is_registered and not is_blocked
+}
+
 // No block is ignored, no handler is given something that it didn't register for, and no item is
 // left that could have been handled.
 spec fn is_harmless(
@@ -37,21 +60,43 @@ spec fn is_harmless(
   catalog: Catalog,
   preferences: Preferences,
   action: Action,
-  lineage: [Kind],
+  kind: Kind,
 ) -> Bool {
-  respects_blocks = every block in preferences.blocks {
-    if (block.action is none or block.action == action) and lineage.has(block.kind) {
-      not gives_or_offers(decision, item, block.handler)
+  opaque
+
+  every handler: Handler {
+    if can_take(handler, catalog, preferences, action, kind) {
+      not leaves(decision, item)
+    } else {
+      not gives_or_offers(decision, item, handler)
     }
   }
+}
 
-  respects_registrations = every handler: Handler {
-    if gives_or_offers(decision, item, handler) { catalog.covers(handler, action, lineage) }
+// A decision that follows the rules for a true lineage does no harm.
+proof fn rules_are_harmless(
+  decision: Decision,
+  item: Int,
+  catalog: Catalog,
+  preferences: Preferences,
+  action: Action,
+  kind: Kind,
+  lineage: [Kind],
+  pick: Handler?,
+  wants_menu: Bool,
+) {
+  about is_harmless(decision, item, catalog, preferences, action, kind),
+    situation(catalog, preferences, action, lineage).accepts(decision, item, pick, wants_menu)
+  spec here = situation(catalog, preferences, action, lineage)
+
+  require every other: Kind { lineage.has(other) == catalog.falls_under(kind, other) }
+  require here.accepts(decision, item, pick, wants_menu)
+
+  claim is_harmless(decision, item, catalog, preferences, action, kind)
+
+  prove every handler: Handler {
+    can_take(handler, catalog, preferences, action, kind) == here.is_usable(handler)
   }
-
-  is_left_needlessly =
-    leaves(decision, item) and not situation(catalog, preferences, action, lineage).is_hopeless()
-  respects_blocks and respects_registrations and not is_left_needlessly
 }
 
 pub fn first_decision_is_safe(
@@ -63,7 +108,9 @@ pub fn first_decision_is_safe(
 ) -> Decision {
   claim is_well_formed(result, selection.size)
   claim every item, kind in selection {
-    is_harmless(result, item, catalog, preferences, action, catalog.lineage(kind))
+    if catalog.lineage(kind) returns _ {
+      is_harmless(result, item, catalog, preferences, action, kind)
+    }
   }
 
   if wants_menu { return offer(catalog, preferences, action, selection) }
@@ -83,7 +130,9 @@ pub fn later_decision_is_safe(
   claim if succeeds { is_well_formed(result, request.selection.size) }
   claim if succeeds {
     every item, kind in request.selection {
-      is_harmless(result, item, catalog, preferences, request.action, catalog.lineage(kind))
+      if catalog.lineage(kind) returns _ {
+        is_harmless(result, item, catalog, preferences, request.action, kind)
+      }
     }
   }
 
