@@ -44,12 +44,14 @@ pub fn remember_answer(
     }
   }
 
-  claim preferences.has_only_learned(old preferences, question.options)
   claim if succeeds {
-    every kind in question.kinds {
-      every option in question.options {
-        preferences.was_offered(option, Purpose { action: question.action, kind })
+    every option: Handler, purpose: Purpose {
+      is_shown = question.options.has(option) and any kind in question.kinds {
+        (old preferences).choice_covers(question.action, kind, catalog.lineage(kind), purpose)
       }
+
+      preferences.was_offered(option, purpose)
+        == (is_shown or (old preferences).was_offered(option, purpose))
     }
   }
 
@@ -62,7 +64,17 @@ pub fn remember_answer(
   }
 
   // Only what was shown counts as seen, and not a handler that has registered since.
-  for kind in question.kinds {
+  spec before = preferences
+  for at, kind in question.kinds {
+    invariant identical(preferences.defaults, before.defaults)
+    invariant every option: Handler, purpose: Purpose {
+      is_shown = question.options.has(option) and any i in 0..at {
+        before.choice_covers(action, question.kinds[i], catalog.lineage(question.kinds[i]), purpose)
+      }
+
+      preferences.was_offered(option, purpose) == (is_shown or before.was_offered(option, purpose))
+    }
+
     preferences.record_offer(question.options, action, kind, catalog.lineage(kind))
   }
 

@@ -94,8 +94,10 @@ internal fn Preferences.record_offer(
   lineage: [Kind],
 ) {
   claim identical(self, Preferences { ..old self, seen: @seen })
-  claim every handler in offered { @was_offered(handler, Purpose { action, kind }) }
-  claim @has_only_learned(old self, offered)
+  claim every handler: Handler, purpose: Purpose {
+    is_shown = offered.has(handler) and (old self).choice_covers(action, kind, lineage, purpose)
+    @was_offered(handler, purpose) == (is_shown or (old self).was_offered(handler, purpose))
+  }
 
   if @nearest_with_default(action, lineage) is some(nearest) {
     @seen.get_or_insert(Purpose { action, kind: nearest }, Set()).extend(offered)
@@ -115,9 +117,26 @@ pub spec fn Preferences.is_blocked(
   }
 }
 
-pub spec fn Preferences.nearest_default(self, action: Action, lineage: [Kind]) -> Handler? {
+// The nearest kind in a lineage that has a default.
+pub spec fn Preferences.default_source(self, action: Action, lineage: [Kind]) -> Kind? {
   at = try lineage.find_where(kind => @defaults.has(Purpose { action, kind }))
-  @defaults.get(Purpose { action, kind: lineage[at] })
+  lineage[at]
+}
+
+pub spec fn Preferences.nearest_default(self, action: Action, lineage: [Kind]) -> Handler? {
+  @defaults.get(Purpose { action, kind: try @default_source(action, lineage) })
+}
+
+// A choice counts for its own action alone, on its kind and the one whose default that inherits.
+pub spec fn Preferences.choice_covers(
+  self,
+  action: Action,
+  kind: Kind,
+  lineage: [Kind],
+  purpose: Purpose,
+) -> Bool {
+  purpose.action == action
+    and (purpose.kind == kind or @default_source(action, lineage) == purpose.kind)
 }
 
 pub spec fn Preferences.was_offered(self, handler: Handler, purpose: Purpose) -> Bool {
@@ -131,15 +150,4 @@ pub spec fn Preferences.is_familiar(
   lineage: [Kind],
 ) -> Bool {
   any kind in lineage { @was_offered(handler, Purpose { action, kind }) }
-}
-
-// Nothing that had been seen is forgotten, and nothing else counts as seen unless it was offered.
-pub spec fn Preferences.has_only_learned(self, before: Preferences, offered: [Handler]) -> Bool {
-  every handler: Handler, purpose: Purpose {
-    if before.was_offered(handler, purpose) {
-      @was_offered(handler, purpose)
-    } else {
-      offered.has(handler) or not @was_offered(handler, purpose)
-    }
-  }
 }

@@ -165,6 +165,16 @@ pub fn default_is_respected(
     }
   }
 
+  // Nor is it used while there's a rival that the person has yet to see.
+  claim if preferences.nearest_default(action, lineage) == current
+      and gives(result, item, current) {
+    every rival: Handler {
+      rival == current
+        or not here.is_usable(rival)
+        or preferences.is_familiar(rival, action, lineage)
+    }
+  }
+
   decision = resolve(catalog, preferences, action, selection)
   prove if asks_about(decision, item)
       and decision is :ask(question)
@@ -184,7 +194,17 @@ pub fn answer_has_no_side_effects(
   scope: Scope,
 ) {
   claim if fails { identical(preferences, old preferences) }
-  claim preferences.has_only_learned(old preferences, question.options)
+  claim if succeeds {
+    every option: Handler, purpose: Purpose {
+      is_shown = question.options.has(option) and any kind in question.kinds {
+        (old preferences).choice_covers(question.action, kind, catalog.lineage(kind), purpose)
+      }
+
+      preferences.was_offered(option, purpose)
+        == (is_shown or (old preferences).was_offered(option, purpose))
+    }
+  }
+
   claim every purpose: Purpose {
     is_answered = purpose.action == question.action and question.kinds.has(purpose.kind)
     if succeeds and scope == :always and is_answered {
@@ -195,6 +215,34 @@ pub fn answer_has_no_side_effects(
   }
 
   _ = answer(catalog, edit preferences, question, handler, scope)
+}
+
+// Answering about one thing never hides a new rival for something else: another action, or a kind
+// that neither falls under one of the question's, nor shares a broader default with one.
+pub fn answer_hides_no_other_rival(
+  catalog: Catalog,
+  edit preferences: Preferences,
+  question: Question,
+  reply: (Handler, Scope),
+  purpose: Purpose,
+) {
+  spec lineage = catalog.lineage(purpose.kind)
+  spec is_related = purpose.action == question.action and any asked in question.kinds {
+    catalog.falls_under(purpose.kind, asked) or any broader: Kind {
+      catalog.falls_under(purpose.kind, broader)
+        and catalog.falls_under(asked, broader)
+        and (old preferences).defaults.has(Purpose { ..purpose, kind: broader })
+    }
+  }
+
+  claim every rival: Handler {
+    if not is_related or not question.options.has(rival) {
+      preferences.is_familiar(rival, purpose.action, lineage)
+        == (old preferences).is_familiar(rival, purpose.action, lineage)
+    }
+  }
+
+  _ = answer(catalog, edit preferences, question, reply.0, reply.1)
 }
 
 // Once a handler has been on offer for a kind, it's never a new rival for it, whatever is
