@@ -98,6 +98,22 @@ pub fn set_default(
     preferences.defaults.get(Purpose { action, kind }) == handler
   }
 
+  claim every other: Purpose {
+    other == Purpose { action, kind }
+      or preferences.defaults.get(other) == (old preferences.defaults).get(other)
+  }
+
+  claim if succeeds {
+    lineage = catalog.lineage(kind)
+    every option: Handler, purpose: Purpose {
+      is_shown = situation(catalog, old preferences, action, lineage).is_usable(option)
+        and (old preferences).choice_covers(action, kind, lineage, purpose)
+
+      preferences.was_offered(option, purpose)
+        == (is_shown or (old preferences).was_offered(option, purpose))
+    }
+  }
+
   options = candidates(catalog, preferences, action, kind)
   if not options.has(handler) { fail :unavailable(handler) }
   preferences.record_offer(options.keys(), action, kind, catalog.lineage(kind))

@@ -17,7 +17,12 @@ pub type Preferences {
 // No field has a default, so a file that has lost its blocks is refused, and doesn't lift them.
 pub Preferences is Json
 
-pub fn Preferences.new() -> Preferences { Preferences { blocks: [], defaults: Map(), seen: Map() } }
+pub fn Preferences.new() -> Preferences {
+  claim result.blocks.is_empty() and result.defaults.is_empty()
+  claim every handler: Handler, purpose: Purpose { not result.was_offered(handler, purpose) }
+
+  Preferences { blocks: [], defaults: Map(), seen: Map() }
+}
 
 pub fn Preferences.block(edit self, block: Block) {
   claim every other: Block {
@@ -63,6 +68,14 @@ internal fn Preferences.set_default(edit self, action: Action, kind: Kind, handl
 
 // Forgets the default for exactly this kind, and returns it. A broader kind's may then apply.
 pub fn Preferences.clear_default(edit self, action: Action, kind: Kind) -> ignorable Handler? {
+  claim result == (old @defaults).get(Purpose { action, kind })
+  claim not @defaults.has(Purpose { action, kind })
+  claim every other: Purpose {
+    other == Purpose { action, kind } or @defaults.get(other) == (old @defaults).get(other)
+  }
+
+  claim identical(self, Preferences { ..old self, defaults: @defaults })
+
   @defaults.swap_remove(Purpose { action, kind })
 }
 

@@ -4,7 +4,7 @@ import ./names { Action, Handler, Kind, Purpose }
 import ./catalog { Catalog }
 import ./choices { Scope }
 import ./decisions { Decision, Question }
-import ./opener { answer, offer, refresh, resolve }
+import ./opener { answer, offer, refresh, resolve, set_default }
 import ./preferences { Preferences }
 import ./rules { is_well_formed, situation }
 
@@ -270,4 +270,40 @@ pub fn answered_rivals_are_not_new(
 
   prove if decision is :ask(next) { next.items[0] == 0 and next.items.has(0) }
   decision
+}
+
+// Setting a default is accepted just if the handler can take the kind, and changes nothing else,
+// except that the handlers which could take it count as seen.
+pub fn setting_a_default_has_no_side_effects(
+  catalog: Catalog,
+  edit preferences: Preferences,
+  action: Action,
+  kind: Kind,
+  handler: Handler,
+) {
+  spec lineage = catalog.lineage(kind)
+  spec here = situation(catalog, old preferences, action, lineage)
+
+  claim succeeds == here.is_usable(handler)
+  claim if fails { identical(preferences, old preferences) }
+  claim preferences.blocks == old preferences.blocks
+  claim every purpose: Purpose {
+    if succeeds and purpose == Purpose { action, kind } {
+      preferences.defaults.get(purpose) == handler
+    } else {
+      preferences.defaults.get(purpose) == (old preferences.defaults).get(purpose)
+    }
+  }
+
+  claim if succeeds {
+    every option: Handler, purpose: Purpose {
+      is_shown =
+        here.is_usable(option) and (old preferences).choice_covers(action, kind, lineage, purpose)
+
+      preferences.was_offered(option, purpose)
+        == (is_shown or (old preferences).was_offered(option, purpose))
+    }
+  }
+
+  set_default(catalog, edit preferences, action, kind, handler)
 }
