@@ -28,6 +28,12 @@ pub type Question {
 
   internal readonly request: Request,
 }
+  claim @action == @request.action
+  claim every kind in @kinds { @request.selection.has(kind) }
+  claim every item: Int {
+    @items.has(item)
+      == (0 <= item < @request.selection.size and @kinds.has(@request.selection[item]))
+  }
 
 // A selection that's being decided, and what the person has picked for its kinds so far.
 pub data Request {
@@ -119,7 +125,7 @@ fn split_by(selection: [Kind], verdicts: Map<Kind, Verdict>) -> Split {
 
   claim every item, kind in selection {
     if verdicts.get(kind) is some(:assign(handler)) {
-      result.assigned.has(handler)
+      result.assigned.get(handler) is some(items) and items.has(item)
     } else {
       result.unhandled.has(item)
     }
@@ -146,6 +152,7 @@ fn question_about(
 ) -> Question {
   proved require verdicts.get(first_kind) is some(:ask(doubt)) and identical(doubt, first)
   proved require first.options.size > 0
+  proved require every kind, _ in verdicts { request.selection.has(kind) }
   claim result.action == request.action and identical(result.request, request)
   claim result.reason == first.reason
   claim result.options.size > 0 and result.kinds.has(first_kind)

@@ -3,7 +3,7 @@
 import ./names { Action, Handler, Kind, Purpose }
 import ./catalog { Catalog }
 import ./choices { Scope }
-import ./decisions { Decision, Question }
+import ./decisions { Decision, Question, Request, decide }
 import ./opener { answer, offer, refresh, resolve, set_default }
 import ./preferences { Preferences }
 import ./rules { is_well_formed, situation }
@@ -107,6 +107,13 @@ pub fn first_decision_is_safe(
   wants_menu: Bool,
 ) -> Decision {
   claim is_well_formed(result, selection.size)
+  claim if result is :ask(question) {
+    question.action == action
+      and question.request.selection == selection
+      and question.request.wants_menu == wants_menu
+      and question.request.picks.is_empty()
+  }
+
   claim every item, kind in selection {
     if catalog.lineage(kind) returns _ {
       is_harmless(result, item, catalog, preferences, action, kind)
@@ -138,6 +145,82 @@ pub fn later_decision_is_safe(
 
   (handler, scope) = reply else return refresh(catalog, preferences, question)
   answer(catalog, edit preferences, question, handler, scope)
+}
+
+// An answer is accepted if its handler was offered and can still take the items, and then they go
+// to it. If another question comes first, that isn't about them, and it holds on to the pick.
+pub fn answer_is_followed(
+  catalog: Catalog,
+  edit preferences: Preferences,
+  question: Question,
+  handler: Handler,
+  scope: Scope,
+) -> Decision {
+  claim succeeds
+    == (question.options.has(handler) and every kind in question.kinds {
+      situation(catalog, old preferences, question.action, catalog.lineage(kind)).is_usable(handler)
+    })
+
+  claim if succeeds {
+    every item in question.items {
+      if result is :ask(next) {
+        not next.items.has(item) and next.request.picks.get(next.request.selection[item]) == handler
+      } else {
+        gives(result, item, handler)
+      }
+    }
+  }
+
+  answer(catalog, edit preferences, question, handler, scope)
+}
+
+// What was picked earlier goes on from each question to the next, until it's answered again. The
+// item goes to no other handler, and is only asked about if that one can no longer take it.
+pub fn earlier_pick_is_kept(
+  catalog: Catalog,
+  edit preferences: Preferences,
+  question: Question,
+  reply: (Handler, Scope)?,
+  item: Size,
+) -> Decision {
+  require item < question.request.selection.size
+  require reply is none or not question.items.has(item)
+  spec request = question.request
+  spec kind = request.selection[item]
+  spec here = situation(catalog, old preferences, question.action, catalog.lineage(kind))
+
+  claim if succeeds and result is :ask(next) {
+    next.action == question.action
+      and identical(next.request, Request { ..request, picks: next.request.picks })
+      and next.request.picks.get(kind) == request.picks.get(kind)
+  }
+
+  claim if succeeds and request.picks.get(kind) is some(pick) {
+    every other: Handler { other == pick or not gives(result, item, other) }
+  }
+
+  claim if succeeds and request.picks.get(kind) is some(pick) and here.is_usable(pick) {
+    if result is :ask(_) { not asks_about(result, item) } else { gives(result, item, pick) }
+  }
+
+  (handler, scope) = reply else return refresh(catalog, preferences, question)
+  answer(catalog, edit preferences, question, handler, scope)
+}
+
+// If nothing has changed since a question was asked, each of its options is accepted.
+pub fn every_option_is_accepted(
+  catalog: Catalog,
+  edit preferences: Preferences,
+  request: Request,
+  handler: Handler,
+  scope: Scope,
+) {
+  claim succeeds
+
+  :ask(question) = decide(catalog, preferences, request) else return
+  if question.options.has(handler) {
+    _ = answer(catalog, edit preferences, question, handler, scope)
+  }
 }
 
 // A default is never passed over in silence, and never questioned without a cause.

@@ -85,6 +85,7 @@ pub spec fn Situation.accepts(
     :handler(handler) => @may_assign(handler, pick, wants_menu)
     :unhandled => @is_hopeless()
     :split(split) => (@is_hopeless() or not split.unhandled.has(item))
+      and (split.unhandled.has(item) or any _, items in split.assigned { items.has(item) })
       and every handler, items in split.assigned {
         if items.has(item) { @may_assign(handler, pick, wants_menu) }
       }
