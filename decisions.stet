@@ -167,6 +167,11 @@ fn question_about(
       and every handler in result.options { doubt.options.has(handler) }
   }
 
+  claim first.reason is :requested or every kind in result.kinds {
+    verdicts.get(kind) is some(:ask(doubt))
+      and every handler in doubt.options { result.options.has(handler) }
+  }
+
   var shared = first.options, rankings = Map<Kind, Set<Handler>>()
   rankings[first_kind] = first.options
   for kind, verdict in verdicts {
@@ -175,6 +180,11 @@ fn question_about(
       verdicts.get(joined) is some(:ask(doubt))
         and doubt.reason == first.reason
         and every handler in shared { doubt.options.has(handler) }
+    }
+
+    invariant first.reason is :requested or every joined, _ in rankings {
+      verdicts.get(joined) is some(:ask(doubt))
+        and every handler in doubt.options { shared.has(handler) }
     }
 
     if verdict is :ask(doubt) and doubt.reason == first.reason and can_join(doubt, shared) {
@@ -200,6 +210,10 @@ fn can_join(doubt: Doubt, shared: Set<Handler>) -> Bool {
     any handler in shared { doubt.options.has(handler) }
   }
 
+  claim if result and doubt.reason is not :requested {
+    every handler: Handler { doubt.options.has(handler) == shared.has(handler) }
+  }
+
   if doubt.reason is :requested { doubt.options.has_any(shared) } else { doubt.options == shared }
 }
 
@@ -218,7 +232,8 @@ fn items_among(selection: [Kind], rankings: Map<Kind, Set<Handler>>) -> List<Int
 
 // Orders the options by the sum of their places in each kind's own ranking, and then by name.
 fn ranked(options: Set<Handler>, rankings: Map<Kind, Set<Handler>>) -> List<Handler> {
-  claim result.size == options.size and every handler in result { options.has(handler) }
+  claim result.size == options.size
+  claim every handler: Handler { result.has(handler) == options.has(handler) }
 
   var totals = Map<Handler, Int>()
   for _, ranking in rankings {

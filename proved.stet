@@ -223,6 +223,24 @@ pub fn every_option_is_accepted(
   }
 }
 
+// Only a menu leaves out a handler that could take one of its items. Anywhere else, that handler
+// would come up next time as a new rival.
+pub fn question_hides_no_option(
+  catalog: Catalog,
+  preferences: Preferences,
+  action: Action,
+  selection: [Kind],
+) -> Decision {
+  claim every item, kind in selection {
+    here = situation(catalog, preferences, action, catalog.lineage(kind))
+    if result is :ask(question) and question.items.has(item) {
+      every handler: Handler { question.options.has(handler) == here.is_usable(handler) }
+    }
+  }
+
+  resolve(catalog, preferences, action, selection)
+}
+
 // A default is never passed over in silence, and never questioned without a cause.
 pub fn default_is_respected(
   catalog: Catalog,

@@ -92,6 +92,8 @@ pub spec fn Situation.accepts(
     :ask(question) => if question.items.has(item) {
       @may_ask(question.reason, pick, wants_menu)
         and every handler in question.options { @is_usable(handler) }
+        and (question.reason is :requested
+          or every handler: Handler { question.options.has(handler) == @is_usable(handler) })
     } else {
       true
     }
