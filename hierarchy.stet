@@ -5,8 +5,11 @@ part proofs/ancestry
 import graph
 import ./names { Kind, any_kind }
 
-pub type Hierarchy { parents: Map<Kind, List<Kind>> = Map() }
+type Parents = Map<Kind, List<Kind>>
+
+pub type Hierarchy { parents: Parents = Map() }
   claim not @parents.has(any_kind)
+  claim has_no_cycle(@parents)
 
 // Two kinds can't each fall under the other, since neither's default could then take precedence.
 pub data Cycle { kind: Kind, parent: Kind }
@@ -32,6 +35,7 @@ pub fn Hierarchy.add_parent(edit self, kind: Kind, parent: Kind) fails Cycle {
   if kind == any_kind or @reachable_from(parent).has(kind) { fail Cycle { kind, parent } }
   if parent == any_kind { return }  // That's implied, and storing it would move it up the lineage.
   @parents.get_or_insert(kind, []).push_unique(parent)
+  proof new_link_makes_no_cycle(old @parents, @parents, kind, parent)
 }
 
 // Returns the kind and all that it falls under, nearest first. Each kind comes before its own
@@ -57,7 +61,7 @@ pub fn Hierarchy.lineage(self, kind: Kind) -> List<Kind> {
 fn Hierarchy.parents_of(self, kind: Kind) -> List<Kind> { @parents.get(kind) else [] }
 
 fn Hierarchy.reachable_from(self, kind: Kind) -> Set<Kind> {
-  claim every other: Kind { result.has(other) == @leads_to(kind, other) }
+  claim every other: Kind { result.has(other) == leads_to(@parents, kind, other) }
   claim result.has(kind)
   claim every child in result {
     every parent: Kind {
@@ -66,8 +70,14 @@ fn Hierarchy.reachable_from(self, kind: Kind) -> Set<Kind> {
   }
 
   reached = graph.reachable([kind], each => @parents_of(each))
-  proof search_finds_only_ancestors(self, kind, reached.keys(), reached.size)
-  proof closed_list_has_every_ancestor(self, kind, reached.keys())
+  prove every child in reached.keys() {
+    every parent: Kind {
+      if is_link(@parents, child, parent) { @parents_of(child).has(parent) and reached.has(parent) }
+    }
+  }
+
+  proof search_finds_only_ancestors(@parents, kind, reached.keys(), reached.size)
+  proof closed_list_has_every_ancestor(@parents, kind, reached.keys())
   reached
 }
 
@@ -98,7 +108,7 @@ fn Hierarchy.longest_distances(self, start: Kind, kinds: [Kind]) -> Map<Kind, In
 
 // Whether this pair has been declared, apart from any_kind, which needs no declaring.
 pub spec fn Hierarchy.is_parent(self, kind: Kind, parent: Kind) -> Bool {
-  kind != any_kind and @parents.get(kind) is some(parents) and parents.has(parent)
+  is_link(@parents, kind, parent)
 }
 
 // Whether this pair is the only one that has been declared since before.
@@ -110,21 +120,34 @@ pub spec fn Hierarchy.has_only_added(self, before: Hierarchy, kind: Kind, parent
 
 // A kind falls under itself, any_kind, and whatever a chain of declared parents leads to.
 pub spec fn Hierarchy.falls_under(self, kind: Kind, other: Kind) -> Bool {
-  other == any_kind or @leads_to(kind, other)
+  other == any_kind or leads_to(@parents, kind, other)
 }
 
 // A spec's Int has no limit, unlike the one in `any count: Int`.
 spec data Steps { count: Int }
 
-spec fn Hierarchy.leads_to(self, kind: Kind, other: Kind) -> Bool {
-  opaque
-
-  any steps: Steps { @is_within(steps.count, kind, other) }
+// These take the bare Map, since a Hierarchy is already known to have no cycle.
+spec fn is_link(parents: Parents, kind: Kind, parent: Kind) -> Bool {
+  parents.get(kind) is some(declared) and declared.has(parent)
 }
 
-spec fn Hierarchy.is_within(self, steps: Int, kind: Kind, other: Kind) -> Bool {
+spec fn leads_to(parents: Parents, kind: Kind, other: Kind) -> Bool {
+  opaque
+
+  any steps: Steps { is_within(parents, steps.count, kind, other) }
+}
+
+spec fn is_within(parents: Parents, steps: Int, kind: Kind, other: Kind) -> Bool {
   if kind == other { return true }
   steps > 0 and any child: Kind {
-    @is_parent(child, other) and @is_within(steps - 1, kind, child)
+    is_link(parents, child, other) and is_within(parents, steps - 1, kind, child)
+  }
+}
+
+spec fn has_no_cycle(parents: Parents) -> Bool {
+  opaque
+
+  every kind: Kind, parent: Kind {
+    not (is_link(parents, kind, parent) and leads_to(parents, parent, kind))
   }
 }
