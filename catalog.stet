@@ -35,6 +35,13 @@ pub fn Catalog.lineage(self, kind: Kind) -> List<Kind> {
     }
   }
 
+  claim result[0] == kind
+  claim every i, child in result {
+    every j, parent in result {
+      if @hierarchy.is_parent(child, parent) { i < j }
+    }
+  }
+
   @hierarchy.lineage(kind)
 }
 

@@ -1,6 +1,6 @@
 // Which kinds of content are special cases of which others. A kind may have several parents, as an
 // SVG file is both an image and XML.
-part proofs/ancestry
+part proofs/ancestry, proofs/distances
 
 import graph
 import ./names { Kind, any_kind }
@@ -49,11 +49,26 @@ pub fn Hierarchy.lineage(self, kind: Kind) -> List<Kind> {
     }
   }
 
+  claim result[0] == kind
+  claim every i, child in result {
+    every j, parent in result {
+      if @is_parent(child, parent) { i < j }
+    }
+  }
+
   reached = @reachable_from(kind)
   var kinds = reached.keys()
   distances = @longest_distances(kind, kinds)
   kinds.sort_by(each => distances[each])
+  prove kinds.size < 2 or every each in kinds { distances.has(each) }
+  prove kinds.size < 2 or every i in 0..kinds.size {
+    every j in 0..i { distances[kinds[j]] <= distances[kinds[i]] }
+  }
+
   prove every each: Kind { kinds.has(each) == reached.has(each) }
+  prove every child in kinds { not @is_parent(child, kinds[0]) }
+  prove reached.has(kinds[0])
+  prove kinds[0] == kind
   kinds.push_unique(any_kind)
   kinds
 }
@@ -67,6 +82,10 @@ fn Hierarchy.reachable_from(self, kind: Kind) -> Set<Kind> {
     every parent: Kind {
       if @is_parent(child, parent) { result.has(parent) }
     }
+  }
+
+  claim every other in result {
+    other == kind or any child in result { @is_parent(child, other) }
   }
 
   reached = graph.reachable([kind], each => @parents_of(each))
@@ -84,26 +103,99 @@ fn Hierarchy.reachable_from(self, kind: Kind) -> Set<Kind> {
 // Counts the steps from start to each of the kinds that it reaches. With shortest paths, a shortcut
 // to a broad kind would put that ahead of a narrower one.
 fn Hierarchy.longest_distances(self, start: Kind, kinds: [Kind]) -> Map<Kind, Int> {
-  var children_left = Map<Kind, Int>()
-  for kind in kinds {
-    for parent in @parents_of(kind) { children_left.increment(parent) }
-  }
+  proved require every kind: Kind { kinds.count_of(kind) <= 1 }
+  proved require kinds.has(start) and is_closed(@parents, kinds)
+  proved require every kind in kinds { not is_link(@parents, kind, start) }
+  claim puts_children_first(@parents, kinds, result)
 
+  var children_left = @child_counts(kinds)
   var distances = Map<Kind, Int>(), level: List<Kind> = [start]
+  spec var waiting = kinds
   for distance in 0..kinds.size {
+    invariant is_waiting(waiting, kinds, distances)
+    invariant counts_links(children_left, @parents, waiting)
+    invariant puts_children_first(@parents, kinds, distances)
+    invariant every _, steps in distances { steps < distance }
+    invariant is_ready(level, [], waiting, children_left)
+
     var next_level = List<Kind>()
-    for kind in level {
-      distances[kind] = distance
-      for parent in @parents_of(kind) {
-        children_left[parent] -= 1
-        if children_left[parent] == 0 { next_level.push(parent) }
+    for at, kind in level {
+      invariant is_waiting(waiting, kinds, distances)
+      invariant counts_links(children_left, @parents, waiting)
+      invariant puts_children_first(@parents, kinds, distances)
+      invariant every _, steps in distances { steps <= distance }
+      invariant is_ready(level[at..], next_level, waiting, children_left)
+      invariant every ready in level {
+        has_nearer_children(@parents, kinds, distances, ready, distance)
       }
+
+      prove level[at..].count_of(kind) > 0 and waiting.has(kind) and not distances.has(kind)
+      proof stops_waiting(@parents, waiting, kind)
+      spec waiting = all_but(waiting, kind)
+      distances[kind] = distance
+      @release_parents(kind, edit children_left, edit next_level)
     }
 
     level = next_level
   }
 
   distances
+}
+
+// Counts how many of these kinds each parent has directly under it.
+fn Hierarchy.child_counts(self, kinds: [Kind]) -> Map<Kind, Int> {
+  claim counts_links(result, @parents, kinds)
+
+  var counts = Map<Kind, Int>()
+  for at, kind in kinds {
+    invariant counts_links(counts, @parents, kinds[..at])
+
+    spec before = counts
+    for i, parent in @parents_of(kind) {
+      invariant every other: Kind {
+        count_in(counts, other)
+          == count_in(before, other) + declared(@parents, kind)[..i].count_of(other)
+      }
+
+      counts.get_or_insert(parent, 0) += 1
+    }
+  }
+
+  counts
+}
+
+// Takes a kind off its parents' counts, and adds those that it was the last child of to ready.
+fn Hierarchy.release_parents(
+  self,
+  kind: Kind,
+  edit children_left: Map<Kind, Int>,
+  edit ready: List<Kind>,
+) {
+  spec parents = declared(@parents, kind)
+  proved require every other: Kind { count_in(children_left, other) >= parents.count_of(other) }
+  claim every other: Kind {
+    count_in(children_left, other) == count_in(old children_left, other) - parents.count_of(other)
+  }
+
+  claim every other: Kind {
+    is_released = parents.has(other) and count_in(children_left, other) == 0
+    ready.count_of(other) == (old ready).count_of(other) + if is_released { 1 } else { 0 }
+  }
+
+  for at, parent in @parents_of(kind) {
+    invariant every other: Kind {
+      count_in(children_left, other)
+        == count_in(old children_left, other) - parents[..at].count_of(other)
+    }
+
+    invariant every other: Kind {
+      is_released = parents[..at].has(other) and count_in(children_left, other) == 0
+      ready.count_of(other) == (old ready).count_of(other) + if is_released { 1 } else { 0 }
+    }
+
+    children_left[parent] -= 1
+    if children_left[parent] == 0 { ready.push(parent) }
+  }
 }
 
 // Whether this pair has been declared, apart from any_kind, which needs no declaring.

@@ -408,3 +408,31 @@ pub fn setting_a_default_has_no_side_effects(
 
   set_default(catalog, edit preferences, action, kind, handler)
 }
+
+// Once a kind's default has been set, its items go there with no question, whatever the broader
+// kinds' defaults are.
+pub fn new_default_is_used(
+  catalog: Catalog,
+  edit preferences: Preferences,
+  action: Action,
+  kind: Kind,
+  handler: Handler,
+) -> Decision {
+  claim if succeeds { gives(result, 0, handler) }
+
+  set_default(catalog, edit preferences, action, kind, handler)
+  lineage = catalog.lineage(kind)
+  prove preferences.nearest_default(action, lineage) == handler
+  prove every other: Handler {
+    not situation(catalog, preferences, action, lineage).is_new_rival(other)
+  }
+
+  selection: List<Kind> = [kind]
+  decision = resolve(catalog, preferences, action, selection)
+  prove if decision is :ask(next) { next.items[0] == 0 and next.items.has(0) }
+  prove if decision is :ask(next) and next.reason is :new_rivals(_, rivals) {
+    rivals.has(rivals[0])
+  }
+
+  decision
+}
