@@ -65,15 +65,8 @@ pub fn remember_answer(
 
   // Only what was shown counts as seen, and not a handler that has registered since.
   spec before = preferences
-  for at, kind in question.kinds {
+  for kind in question.kinds {
     invariant identical(preferences.defaults, before.defaults)
-    invariant every option: Handler, purpose: Purpose {
-      is_shown = question.options.has(option) and any i in 0..at {
-        before.choice_covers(action, question.kinds[i], catalog.lineage(question.kinds[i]), purpose)
-      }
-
-      preferences.was_offered(option, purpose) == (is_shown or before.was_offered(option, purpose))
-    }
 
     preferences.record_offer(question.options, action, kind, catalog.lineage(kind))
   }

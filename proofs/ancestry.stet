@@ -28,16 +28,7 @@ proof fn search_finds_only_ancestors(parents: Parents, kind: Kind, found: [Kind]
 
   claim every at in 0..count { leads_to(parents, kind, found[at]) }
 
-  if count > 0 {
-    search_finds_only_ancestors(parents, kind, found, count - 1)
-    found_chain(parents, Steps { count: 0 }, kind, kind)
-    last = found[count - 1]
-    prove every earlier in 0..count - 1 {
-      if is_link(parents, found[earlier], last) { leads_to(parents, kind, last) }
-    } by {
-      chain_goes_on(parents, kind, found[earlier], last)
-    }
-  }
+  if count > 0 { search_finds_only_ancestors(parents, kind, found, count - 1) }
 }
 
 spec fn is_closed(parents: Parents, found: [Kind]) -> Bool {
@@ -123,8 +114,6 @@ proof fn new_chains_use_new_link(
     if is_within(after, steps, start, end) { is_old_or_joined(before, kind, parent, start, end) }
   }
 
-  found_chain(before, Steps { count: 0 }, start, start)
-  found_chain(before, Steps { count: 0 }, parent, parent)
   if steps > 0 {
     new_chains_use_new_link(before, after, kind, parent, steps - 1, start)
   }
