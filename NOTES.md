@@ -41,5 +41,5 @@
   forgotten.
 - `set_default` counts as a choice among all the handlers that could then take that kind.
 - If an earlier answer's handler becomes unavailable before the selection's last answer, the person
-  is asked about those items again.
+  is asked about those items again, unless nothing is left that can take them.
 - An empty selection is `:unhandled`.

@@ -81,25 +81,54 @@ NOTES.md has the finer rules, such as how options are ranked.
 
 ## What's proved
 These hold for any catalog, preferences and selection, of calls that return. Most are stated in
-proved.stet, and rules.stet defines the table above.
-- A handler is never chosen or offered for an item that a block covers, or that it didn't register
-  for. That holds too if the block came while a question was open.
+proved.stet, and the rest on the methods of `Catalog` and `Preferences`. rules.stet defines the table
+above.
+
+**Decisions**
+- A handler is never chosen or offered for an item that a block covers, or unless it registered for
+  that action on the item's kind or one that it falls under. That holds too if the block came, or the
+  catalog changed, while a question was open.
 - A split has each item exactly once, and an item is only unhandled if no unblocked handler can take it.
 - `resolve` never gives an item with a default to another handler. It asks about that item only if
-  the default is unavailable, or has a rival that hasn't been seen.
-- A handler that was offered in an answered question isn't then a new rival for that question's
-  kinds, and an answer marks no other handler as seen.
-- `:once` leaves the defaults alone, `:always` changes just those of the question's kinds, and a
-  refused answer changes nothing.
-- A kind's lineage has everything that it was declared to fall under, however indirectly.
+  the default is unavailable or has a rival that hasn't been seen, and doesn't use it while it has one.
+- A question from `resolve` offers every unblocked handler that can take its items.
+
+**Answers**
+- An answer is accepted just if its handler was offered and can still take the question's kinds. So
+  if nothing has changed, any option is. A refused answer changes nothing.
+- The question's items go to the handler that was picked. If other questions come first, the pick is
+  kept through each `answer` and `refresh`, and those items aren't asked about again unless their
+  handler can no longer take them.
+- `:once` leaves the defaults alone, `:always` changes just those of the question's kinds, and
+  neither touches a block.
+- An answer records exactly its options as seen, for its action alone, on the question's kinds and
+  those whose defaults they were inheriting. So an option isn't then a new rival for the question's
+  kinds, and no rival is hidden for another action, or for a kind that neither falls under one of
+  them nor shares a broader default with one.
+
+**Settings**
+- `set_default` is accepted just if the handler can take the kind and isn't blocked. It changes that
+  one default, and records as seen what an answer among all of the kind's unblocked handlers would.
+  Resolving an item of that kind then gives it to the handler, with no question.
+- `clear_default`, `block` and `unblock` each change the one default or block, and nothing else.
+
+**The catalog**
+- A kind's lineage has itself, `any_kind`, whatever a chain of declared parents leads to, and nothing
+  more. The kind is first, and each one comes before its declared parents.
+- `add_parent` adds just that link, and fails, changing nothing, just if it would make a cycle. A
+  hierarchy never has one.
+- `register` adds just that registration, and `unregister` removes just that handler's. Neither
+  changes the hierarchy, and `add_parent` changes no registration.
 
 ## What's only tested
-- That a lineage has nothing more, and its order, which decides whose default is nearest.
-- Refusing cycles, ranking options, and grouping kinds into questions that show all of their options.
-- That a rival which was seen for an inherited default counts as seen for its other kinds.
+- The rest of a lineage's order, such as which of two parents is nearer. The proofs about defaults
+  take the first one in the lineage, whatever its order.
+- Priorities, the ranking of options, and the order of a split's handlers and items.
+- Which kinds share a question, which question comes first, and which handlers a menu leaves out.
 - That answering leads to an end, and that saved preferences read back.
 - That no call panics. Indexes and lookups that aren't proved safe are checked at run time.
 
-Long random sessions, with several questions open at once, are compared with a plain model.
+Long random sessions are compared with a plain model, down to the order of each lineage, question and
+split. They keep several questions open while handlers, blocks, defaults and the hierarchy change.
 test/large.stet uses 5,000 kinds, 2,000 handlers and 1,000 blocks. With those, one item took about
 50 µs, and a million took about 0.25 s for each call.
