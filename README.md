@@ -92,6 +92,7 @@ above.
 - `resolve` never gives an item with a default to another handler. It asks about that item only if
   the default is unavailable or has a rival that hasn't been seen, and doesn't use it while it has one.
 - A question from `resolve` offers every unblocked handler that can take its items.
+- `offer` asks a question whenever any of the items can be handled.
 
 **Answers**
 - An answer is accepted just if its handler was offered and can still take the question's kinds. So

@@ -241,6 +241,22 @@ pub fn question_hides_no_option(
   resolve(catalog, preferences, action, selection)
 }
 
+// Someone who asked to choose isn't overruled by a default, or by there being just one handler.
+pub fn menu_is_never_skipped(
+  catalog: Catalog,
+  preferences: Preferences,
+  action: Action,
+  selection: [Kind],
+) -> Decision {
+  claim every kind in selection {
+    if not situation(catalog, preferences, action, catalog.lineage(kind)).is_hopeless() {
+      result is :ask(_)
+    }
+  }
+
+  offer(catalog, preferences, action, selection)
+}
+
 // A default is never passed over in silence, and never questioned without a cause.
 pub fn default_is_respected(
   catalog: Catalog,
