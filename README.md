@@ -91,6 +91,8 @@ above.
 - A split has each item exactly once, and an item is only unhandled if no unblocked handler can take it.
 - `resolve` never gives an item with a default to another handler. It asks about that item only if
   the default is unavailable or has a rival that hasn't been seen, and doesn't use it while it has one.
+  `answer` and `refresh` do the same for the items that haven't been answered for, except that a menu
+  may ask about any of them.
 - A question from `resolve` offers every unblocked handler that can take its items.
 - `offer` asks a question whenever any of the items can be handled.
 

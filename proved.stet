@@ -6,7 +6,7 @@ import ./choices { Scope }
 import ./decisions { Decision, Question, Request, decide }
 import ./opener { answer, offer, refresh, resolve, set_default }
 import ./preferences { Preferences }
-import ./rules { is_well_formed, situation }
+import ./rules { Situation, is_well_formed, situation }
 
 spec fn gives(decision: Decision, item: Int, handler: Handler) -> Bool {
   match decision {
@@ -257,46 +257,73 @@ pub fn menu_is_never_skipped(
   offer(catalog, preferences, action, selection)
 }
 
-// A default is never passed over in silence, and never questioned without a cause.
+// A default is never passed over in silence, and only a menu questions it without a cause. Nor is
+// it used while there's a rival that the person has yet to see.
+spec fn respects_default(decision: Decision, item: Int, here: Situation, is_menu: Bool) -> Bool {
+  Situation { preferences, action, lineage, .. } = here
+  current = preferences.nearest_default(action, lineage) else return true
+  is_in_doubt = not here.is_usable(current) or any rival: Handler {
+    rival != current
+      and here.is_usable(rival)
+      and not preferences.is_familiar(rival, action, lineage)
+  }
+
+  if asks_about(decision, item) { return is_menu or is_in_doubt }
+  every handler: Handler {
+    if gives(decision, item, handler) { handler == current and not is_in_doubt }
+  }
+}
+
 pub fn default_is_respected(
   catalog: Catalog,
   preferences: Preferences,
   action: Action,
   selection: [Kind],
   item: Size,
-  current: Handler,
 ) -> Decision {
   require item < selection.size
-  spec lineage = catalog.lineage(selection[item])
-  spec here = situation(catalog, preferences, action, lineage)
+  spec here = situation(catalog, preferences, action, catalog.lineage(selection[item]))
 
-  claim if preferences.nearest_default(action, lineage) == current {
-    every other: Handler { other == current or not gives(result, item, other) }
-  }
-
-  claim if preferences.nearest_default(action, lineage) == current and asks_about(result, item) {
-    not here.is_usable(current) or any rival: Handler {
-      rival != current
-        and here.is_usable(rival)
-        and not preferences.is_familiar(rival, action, lineage)
-    }
-  }
-
-  // Nor is it used while there's a rival that the person has yet to see.
-  claim if preferences.nearest_default(action, lineage) == current
-      and gives(result, item, current) {
-    every rival: Handler {
-      rival == current
-        or not here.is_usable(rival)
-        or preferences.is_familiar(rival, action, lineage)
-    }
-  }
+  claim respects_default(result, item, here, false)
 
   decision = resolve(catalog, preferences, action, selection)
   prove if asks_about(decision, item)
       and decision is :ask(question)
       and question.reason is :new_rivals(_, rivals) {
     here.is_new_rival(rivals[0])
+  }
+
+  decision
+}
+
+// The same goes for an item that's still waiting while the person answers about others. It goes by
+// the defaults as the answer leaves them, since the item may inherit one that was just set.
+pub fn default_is_respected_later(
+  catalog: Catalog,
+  edit preferences: Preferences,
+  question: Question,
+  reply: (Handler, Scope)?,
+  item: Size,
+) -> Decision {
+  require item < question.request.selection.size
+  require not question.request.picks.has(question.request.selection[item])
+  require reply is none or not question.items.has(item)
+  spec lineage = catalog.lineage(question.request.selection[item])
+
+  claim if succeeds {
+    here = situation(catalog, preferences, question.action, lineage)
+    respects_default(result, item, here, question.request.wants_menu)
+  }
+
+  decision = match reply {
+    some((handler, scope)) => answer(catalog, edit preferences, question, handler, scope)
+    none => refresh(catalog, preferences, question)
+  }
+
+  prove if asks_about(decision, item)
+      and decision is :ask(next)
+      and next.reason is :new_rivals(_, rivals) {
+    situation(catalog, preferences, question.action, lineage).is_new_rival(rivals[0])
   }
 
   decision
