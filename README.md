@@ -102,6 +102,8 @@ above.
 - The question's items go to the handler that was picked. If other questions come first, the pick is
   kept through each `answer` and `refresh`, and those items aren't asked about again unless their
   handler can no longer take them.
+- While nothing else changes, no item is asked about twice. Every question has an item, so answering
+  comes to an end.
 - `:once` leaves the defaults alone, `:always` changes just those of the question's kinds, and
   neither touches a block.
 - An answer records exactly its options as seen, for its action alone, on the question's kinds and
@@ -128,7 +130,7 @@ above.
   take the first one in the lineage, whatever its order.
 - Priorities, the ranking of options, and the order of a split's handlers and items.
 - Which kinds share a question, which question comes first, and which handlers a menu leaves out.
-- That answering leads to an end, and that saved preferences read back.
+- That saved preferences read back.
 - That no call panics. Indexes and lookups that aren't proved safe are checked at run time.
 
 Long random sessions are compared with a plain model, down to the order of each lineage, question and

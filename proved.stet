@@ -223,6 +223,42 @@ pub fn every_option_is_accepted(
   }
 }
 
+// While nothing else changes, no item is asked about twice, whatever the person replies. Every
+// question has an item, so answering ends. This returns how often one item was asked about.
+pub fn item_is_asked_about_once(
+  catalog: Catalog,
+  edit preferences: Preferences,
+  request: Request,
+  replies: [(Handler, Scope)],
+  item: Size,
+) -> Int {
+  require item < request.selection.size
+  spec kind = request.selection[item]
+  spec here = situation(catalog, old preferences, request.action, catalog.lineage(kind))
+
+  claim if succeeds { result <= 1 }
+
+  var decision = decide(catalog, preferences, request), times = 0
+  for (handler, scope) in replies {
+    invariant 0 <= times <= 1 and preferences.blocks == old preferences.blocks
+    invariant if decision is :ask(next) {
+      next.action == request.action and identical(next.request.selection, request.selection)
+    }
+
+    invariant if times == 1 and decision is :ask(next) {
+      not next.items.has(item)
+        and next.request.picks.get(kind) is some(pick)
+        and here.is_usable(pick)
+    }
+
+    :ask(question) = copy decision else break
+    if question.items.has(item) { times += 1 }
+    decision = answer(catalog, edit preferences, question, handler, scope)
+  }
+
+  times
+}
+
 // Only a menu leaves out a handler that could take one of its items. Anywhere else, that handler
 // would come up next time as a new rival.
 pub fn question_hides_no_option(
