@@ -93,6 +93,8 @@ above.
   the default is unavailable or has a rival that hasn't been seen, and doesn't use it while it has one.
   `answer` and `refresh` do the same for the items that haven't been answered for, except that a menu
   may ask about any of them.
+- With no default, `resolve` gives an item to a handler only if no other can take it, and asks about
+  it only if there are at least two options.
 - A question from `resolve` offers every unblocked handler that can take its items.
 - `offer` asks a question whenever any of the items can be handled.
 

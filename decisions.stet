@@ -156,6 +156,7 @@ fn question_about(
   claim result.action == request.action and identical(result.request, request)
   claim result.reason == first.reason
   claim result.options.size > 0 and result.kinds.has(first_kind)
+  claim first.reason is :requested or result.options.size == first.options.size
   claim every item: Int {
     result.items.has(item)
       == (0 <= item < request.selection.size and result.kinds.has(request.selection[item]))
@@ -176,6 +177,7 @@ fn question_about(
   rankings[first_kind] = first.options
   for kind, verdict in verdicts {
     invariant shared.size > 0 and rankings.has(first_kind)
+    invariant first.reason is :requested or shared.size == first.options.size
     invariant every joined, _ in rankings {
       verdicts.get(joined) is some(:ask(doubt))
         and doubt.reason == first.reason

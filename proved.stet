@@ -293,6 +293,33 @@ pub fn menu_is_never_skipped(
   offer(catalog, preferences, action, selection)
 }
 
+// With no default, rank never settles a choice, and the person isn't asked when there's none to
+// make.
+pub fn only_a_real_choice_is_asked(
+  catalog: Catalog,
+  preferences: Preferences,
+  action: Action,
+  selection: [Kind],
+  item: Size,
+) -> Decision {
+  require item < selection.size
+  spec lineage = catalog.lineage(selection[item])
+  spec here = situation(catalog, preferences, action, lineage)
+  spec has_no_default = preferences.nearest_default(action, lineage) is none
+
+  claim if has_no_default {
+    every handler: Handler, other: Handler {
+      if gives(result, item, handler) and here.is_usable(other) { other == handler }
+    }
+  }
+
+  claim if has_no_default and result is :ask(question) and question.items.has(item) {
+    question.options.size >= 2
+  }
+
+  resolve(catalog, preferences, action, selection)
+}
+
 // A default is never passed over in silence, and only a menu questions it without a cause. Nor is
 // it used while there's a rival that the person has yet to see.
 spec fn respects_default(decision: Decision, item: Int, here: Situation, is_menu: Bool) -> Bool {

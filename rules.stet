@@ -105,7 +105,7 @@ pub spec fn mentions(split: Split, item: Int) -> Int {
   split.assigned.values().sum(items => items.count_of(item)) + split.unhandled.count_of(item)
 }
 
-// A split mentions each item once and nothing else, and a question can be answered.
+// A split mentions each item once and nothing else, and a question has something to choose.
 pub spec fn is_well_formed(decision: Decision, item_count: Int) -> Bool {
   match decision {
     :handler(_) => item_count > 0
@@ -113,7 +113,7 @@ pub spec fn is_well_formed(decision: Decision, item_count: Int) -> Bool {
     :split(split) => every item: Int {
       mentions(split, item) == if 0 <= item < item_count { 1 } else { 0 }
     }
-    :ask(question) => question.options.size > 0
+    :ask(question) => question.options.size >= (if question.reason is :no_default { 2 } else { 1 })
       and question.items.size > 0
       and every item in question.items { 0 <= item < item_count }
   }
