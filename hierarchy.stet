@@ -39,7 +39,7 @@ pub fn Hierarchy.add_parent(edit self, kind: Kind, parent: Kind) fails Cycle {
 }
 
 // Returns the kind and all that it falls under, nearest first. Each kind comes before its own
-// parents, and equally near ones are in the order that they were declared.
+// parents. A tie goes to the shortest chain, and then to the parent that was declared first.
 pub fn Hierarchy.lineage(self, kind: Kind) -> List<Kind> {
   claim every other: Kind { result.has(other) == @falls_under(kind, other) }
   claim result.has(kind) and result.has(any_kind)

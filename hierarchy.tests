@@ -1,3 +1,5 @@
+import random
+
 fn hierarchy_of(links: [(Kind, Kind)]) -> Hierarchy {
   var hierarchy = Hierarchy.new()
   for (kind, parent) in links { hierarchy.add_parent(kind, parent) }
@@ -66,4 +68,34 @@ test "a lineage has just the ancestors, each before its own" (links: List<(Small
       }
     }
   }
+}
+
+// A parent always has a higher number than its child, so one pass finds the longest chains.
+test "a large, tangled lineage is in order of each ancestor's longest chain" (seed: u64) {
+  var rng = random.new(seed), links = List<(Int, Int)>()
+  var longest = Map.of_pairs([(Kind("0"), 0)])
+  for kind in 0..80 {
+    for _ in 0..rng.below(if kind == 0 { 60 } else { 4 }) {
+      parent = kind + 1 + rng.below(80 - kind)
+      links.push((kind, parent))
+      far = longest.get(Kind("{kind}")) else continue
+      edit farthest = longest.get_or_insert(Kind("{parent}"), 0)
+      farthest = max(farthest, far + 1)
+    }
+  }
+
+  rng.shuffle(edit links)
+  hierarchy = hierarchy_of(links.map(((kind, parent)) => (Kind("{kind}"), Kind("{parent}"))))
+  var lineage = hierarchy.lineage("0")
+  expect lineage.pop() == any_kind
+  expect lineage.sorted() == longest.keys().sorted()
+  expect lineage.map(kind => longest[kind]).is_sorted()
+
+  // The nearest are all parents, so they're in the order that they were declared.
+  var declared = List<Kind>()
+  for (kind, parent) in links {
+    if kind == 0 and longest[Kind("{parent}")] == 1 { declared.push_unique(Kind("{parent}")) }
+  }
+
+  expect lineage.filter(kind => longest[kind] == 1) == declared
 }
