@@ -15,7 +15,7 @@ pub type Preferences {
 }
 
 // No field has a default, so a file that has lost its blocks is refused, and doesn't lift them.
-pub Preferences is Json
+pub Preferences is Json { is_saved = true }
 
 pub fn Preferences.new() -> Preferences {
   claim result.blocks.is_empty() and result.defaults.is_empty()

@@ -1,5 +1,5 @@
 import json
-import opener { Block, Preferences, resolve, set_default }
+import opener { Block, Catalog, Handler, Preferences, Purpose, resolve, set_default }
 import ./desk { installed, question_in }
 
 // People's files look like this, so later versions have to go on reading it.
@@ -27,7 +27,29 @@ test "defaults, blocks and seen rivals survive a restart" {
   expect question.reason == :new_rivals("paint", ["zoom"])
 }
 
+test "any names read back as they were" (blocks: List<Block>, defaults: List<(Purpose, Handler)>) {
+  var catalog = Catalog.new(), preferences = Preferences.new()
+  for (purpose, handler) in defaults {
+    catalog.register(handler, purpose.action, purpose.kind)
+    set_default(catalog, edit preferences, purpose.action, purpose.kind, handler)
+  }
+
+  for block in blocks { preferences.block(block) }
+  text = json.encode(preferences)
+  restored = json.decode_saved<Preferences>(text)
+  expect restored.blocks == preferences.blocks and restored.defaults == preferences.defaults
+  expect json.encode(restored) == text
+}
+
 test "a damaged file is refused, and isn't read as having no blocks" {
-  damaged = each(saved.replace("blocks", "blacks"), `{"defaults":[],"seen":[]}`, "", "\{}")
+  damaged = each(
+    saved.replace("blocks", "blacks"),
+    saved.replace(`"defaults"`, `"blocks":[],"defaults"`),
+    `{"blocks":null,"defaults":[],"seen":[]}`,
+    `{"defaults":[],"seen":[]}`,
+    "",
+    "\{}",
+  )
+
   expect json.decode_saved<Preferences>(damaged) fails json.Error { .. }
 }
