@@ -110,8 +110,8 @@ above.
   neither touches a block.
 - An answer records exactly its options as seen, for its action alone, on the question's kinds and
   those whose defaults they were inheriting. So an option isn't then a new rival for the question's
-  kinds, and no rival is hidden for another action, or for a kind that neither falls under one of
-  them nor shares a broader default with one.
+  kinds. No rival is hidden for another action, or for a kind that falls under neither one of them
+  nor a broader kind of theirs that has a default. A default for `any_kind` leaves no such kind.
 
 **Settings**
 - `set_default` is accepted just if the handler can take the kind and isn't blocked. It changes that

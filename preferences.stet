@@ -98,7 +98,7 @@ internal fn Preferences.has_seen(self, handler: Handler, action: Action, lineage
 }
 
 // Records that the person chose among these handlers for a kind. If the kind inherits a default,
-// they've been seen as rivals to it too, so its other kinds won't ask about them.
+// they count as seen for that default's kind too, so nothing under it will ask about them.
 internal fn Preferences.record_offer(
   edit self,
   offered: [Handler],

@@ -425,7 +425,7 @@ pub fn answer_has_no_side_effects(
 }
 
 // Answering about one thing never hides a new rival for something else: another action, or a kind
-// that neither falls under one of the question's, nor shares a broader default with one.
+// that falls under neither one of the question's, nor a broader kind of theirs that has a default.
 pub fn answer_hides_no_other_rival(
   catalog: Catalog,
   edit preferences: Preferences,

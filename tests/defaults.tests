@@ -1,4 +1,4 @@
-import opener { Block, Catalog, Preferences, resolve, set_default }
+import opener { Block, Catalog, Preferences, answer, any_kind, resolve, set_default }
 import ./desk { installed, question_in }
 
 fn paint_for_images(catalog: Catalog) -> Preferences {
@@ -85,4 +85,45 @@ test "a handler that's blocked or can't take the kind can't become its default" 
   ) fails :unavailable(_)
 
   expect preferences.defaults.is_empty()
+}
+
+test "a rival that was seen under a broad default isn't new for a kind that has its own" {
+  var catalog = installed(), preferences = Preferences.new()
+  catalog.register("hex", "view", any_kind)
+  set_default(catalog, edit preferences, "view", any_kind, "hex")
+  set_default(catalog, edit preferences, "view", "text", "notes")
+  catalog.register("zoom", "view", "png")
+  catalog.register("zoom", "view", "text")
+  expect question_in(resolve(catalog, preferences, "view", ["text"])).reason
+    == :new_rivals("notes", ["zoom"])
+
+  question = question_in(resolve(catalog, preferences, "view", ["png"]))
+  expect answer(catalog, edit preferences, question, "hex", :once) is :handler("hex")
+  expect resolve(catalog, preferences, "view", ["text"]) is :handler("notes")
+}
+
+test "a rival that was seen under one kind's own default is still new for another's" {
+  var catalog = installed(), preferences = Preferences.new()
+  first = question_in(resolve(catalog, preferences, "view", ["png", "gif"]))
+  expect answer(catalog, edit preferences, first, "paint", :always) is :handler("paint")
+
+  catalog.register("zoom", "view", "image")
+  second = question_in(resolve(catalog, preferences, "view", ["png"]))
+  expect answer(catalog, edit preferences, second, "paint", :always) is :handler("paint")
+  expect question_in(resolve(catalog, preferences, "view", ["gif"])).reason
+    == :new_rivals("paint", ["zoom"])
+}
+
+test "a kind with two parents follows the first one's default, as soon as there is one" {
+  var catalog = installed(), preferences = Preferences.new()
+  catalog.add_parent("svg", "image")
+  catalog.add_parent("svg", "text")
+  catalog.register("gallery", "view", "text")
+  catalog.register("paint", "view", "text")
+  set_default(catalog, edit preferences, "view", "text", "notes")
+  expect resolve(catalog, preferences, "view", ["svg"]) is :handler("notes")
+
+  question = question_in(resolve(catalog, preferences, "view", ["image", "svg"]))
+  expect question.items == [0]
+  expect answer(catalog, edit preferences, question, "paint", :always) is :handler("paint")
 }
