@@ -138,4 +138,8 @@ above.
 Long random sessions are compared with a plain model, down to the order of each lineage, question and
 split. They keep several questions open while handlers, blocks, defaults and the hierarchy change.
 test/large.stet uses 5,000 kinds, 2,000 handlers and 1,000 blocks. With those, one item took about
-50 µs, and a million took about 0.25 s for each call.
+0.1 ms, and a million took about 0.5 s for each call.
+
+Some costs are products. An answer saves each option for each of its kinds, so one about 5,000 kinds
+with 2,000 options adds about 145 MB of JSON. A call reads every block for each kind that's selected,
+`unregister` visits every registered kind, and `add_parent` visits every ancestor of the parent.
