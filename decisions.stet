@@ -67,7 +67,16 @@ pub fn decide(catalog: Catalog, preferences: Preferences, request: Request) -> D
 
   verdicts = verdicts_in(catalog, preferences, request)
   for kind, verdict in verdicts {
-    if verdict is :ask(doubt) { return :ask(question_about(kind, doubt, request, verdicts)) }
+    :ask(doubt) = verdict else continue
+    question = question_about(kind, doubt, request, verdicts)
+
+    // Without this, the last claim takes a much longer search.
+    prove every item, asked in request.selection {
+      situation(catalog, preferences, request.action, catalog.lineage(asked))
+        .accepts(:ask(question), item, request.picks.get(asked), request.wants_menu)
+    }
+
+    return :ask(question)
   }
 
   split = split_by(request.selection, verdicts)
