@@ -1,24 +1,10 @@
 # Notes
 
 ## Open questions
-- **Does a one-off answer count as having seen the rivals?** We say yes: the spec remembers what was
-  on offer "at each choice". A question that's closed without an answer isn't a choice, so it comes
-  back.
-- **Should a person be asked when their default is gone and just one handler is left?** We say yes,
-  since otherwise their items would go to something that they had passed over.
-- **Is a block for everything, or for one use?** The spec doesn't say, so a block may name an
-  action, a kind, both or neither.
-- **How far does having seen a rival reach?** We go by kinds, as below. So with a default for `"*"`,
-  a newcomer that's shown for a PNG is never announced for text, even if text has its own default.
-  But if PNG and GIF each have their own, it's announced for both. The alternatives are to keep a list
-  for each default, which asks more, or one for each action, which asks less.
-- **Does a handler "appear" if it was installed all along, but wasn't on offer?** We say yes. So a
-  default that's set from a menu of mixed items, or for a broad kind, may be questioned on its first
-  use. The alternative is to count all that's installed as seen, shown or not.
-- **Should a person be asked when a kind comes to inherit another of their defaults?** We say no. An
-  SVG that went to their text viewer goes to their image viewer once they set one, if `image` was
-  declared as its first parent. A new parent can do the same. The alternative is to ask whenever two
-  parents' defaults disagree.
+- **Does "replace" cover a default that was set while the dialog was open?** We say yes: an answer
+  goes by the narrower defaults as they are when it's given, so it can replace one that was just set
+  in another window. The alternative is for the host to pass the list that it showed, and for the
+  answer to be refused if that has changed.
 
 ## Rules that must always hold
 1. A handler that I blocked is never chosen for me, and never offered to me.
@@ -26,8 +12,13 @@
 3. An item only goes to a handler that registered for that action on that kind of item.
 4. Once I've set a default, it's used, and I'm asked again only if it's unavailable or there's a
    rival that I haven't seen.
-5. An item that has a default never goes to another handler without my being asked.
+5. An item that has a default never goes to another handler without my being asked. No default that
+   I set is replaced or forgotten except by my own choice.
 6. Choosing a handler just this once leaves my defaults as they were.
+7. After a broad answer, the kinds that I was asked about have my pick as their default. Every other
+   kind has my pick or just what it had before, never a third handler.
+8. A broad answer changes no block, and no default for another action or for a kind outside the
+   covering kind.
 
 ## Other rules
 - Names are compared exactly. A host that uses MIME types should lower their case and drop their
@@ -35,9 +26,13 @@
 - The nearest kind's default applies. A kind is as far off as the longest chain of parents that
   leads to it, so it's nearer than its own parents. Between equally near ones, the one with the
   shortest chain wins, and then the one that's reached through the parent that was declared first.
-- If that default is unavailable, a broader one doesn't step in. The default is kept, and works
-  again once its handler is back or unblocked.
-- A block on a kind covers all that falls under it, and beats any default, however narrow.
+- If that default is unavailable, a broader one doesn't step in, and the person is asked even if just
+  one handler is left. The default is kept, and works again once its handler is back or unblocked.
+- A kind that comes to inherit another of the person's defaults raises no question by doing so. An
+  SVG that went to their text viewer goes to their image viewer once they set one, if `image` was
+  declared as its first parent. A new parent can do the same.
+- A block may name an action, a kind, both or neither. One on a kind covers all that falls under it,
+  and beats any default, however narrow.
 - For one kind, options are ranked with the default first, then by the nearest registered kind, then
   by the highest priority, then by name. A tie between kinds is broken as for defaults, before
   priority counts. For several kinds, they go by the sum of those places, then by name.
@@ -50,8 +45,33 @@
   kinds inherit it at once, even in the same selection.
 - A handler has been seen for an action on a kind if it was on offer at a choice for that kind, for
   a broader one, or for one that was then inheriting its default from either. That's never
-  forgotten.
+  forgotten. So with a default for `"*"`, a newcomer that's shown for a PNG is never announced for
+  text, even if text has its own default. If PNG and GIF each have their own, it's announced for both.
+- A one-off answer is a choice, so its options count as seen. A question that's closed without an
+  answer isn't, so it comes back.
+- A handler that was installed all along, but wasn't on offer, hasn't been seen. So a default that's
+  set from a menu of mixed items, or for a broad kind, may be questioned on its first use.
 - `set_default` counts as a choice among all the handlers that could then take that kind.
 - If an earlier answer's handler becomes unavailable before the selection's last answer, the person
   is asked about those items again, unless nothing is left that can take them.
 - An empty selection is `:unhandled`.
+
+## Broad answers
+- An option's *covering kinds* are those that all of the question's kinds equal or fall under, `"*"`
+  included, and that the handler can take, unblocked. They're in the order of the first kind's
+  lineage. There are none if an ordinary answer with that handler would be refused.
+- A kind's *narrower defaults* are the action's defaults on kinds strictly under it, other than the
+  question's, sorted by kind. Both lists go by the catalog and preferences as they are now.
+- A broad answer is refused as any answer would be, and then if its kind isn't now a covering kind.
+  A refused answer changes nothing.
+- The pick becomes the covering kind's default, and the question's other kinds *give way*. With
+  `:replace`, so do those of the narrower defaults, unless the pick is blocked for them. All other
+  defaults stay.
+- Every kind then has the handler that it would have if each kind that gives way were set to the pick.
+- A kind that gives way is left with no default of its own, with one exception. Suppose that they all
+  had none. If one of them, or a kind that would have inherited from it, would then get another
+  handler, that one has the pick as its own default.
+- The options count as seen as for any answer, going by the defaults before it. They count for the
+  covering kind too, but that doesn't extend to a kind whose default the covering kind was inheriting.
+- The selection carries on as after `:always`. Items that were already answered for keep their picks,
+  even if their defaults have just been replaced.
