@@ -21,6 +21,24 @@ Refusal is Shown {
   }
 }
 
+// Why an answer with this handler would be refused now, if it would.
+pub fn refusal_for(
+  catalog: Catalog,
+  preferences: Preferences,
+  question: Question,
+  handler: Handler,
+) -> Refusal? {
+  if not question.options.has(handler) { return :not_offered(handler) }
+
+  // The handler may have been blocked or removed while the question was open.
+  action = question.action
+  if not question.kinds.all(kind => candidates(catalog, preferences, action, kind).has(handler)) {
+    return :unavailable(handler)
+  }
+
+  none
+}
+
 pub fn remember_answer(
   catalog: Catalog,
   edit preferences: Preferences,
@@ -55,15 +73,10 @@ pub fn remember_answer(
     }
   }
 
-  if not question.options.has(handler) { fail :not_offered(handler) }
-
-  // The handler may have been blocked or removed while the question was open.
-  action = question.action
-  if not question.kinds.all(kind => candidates(catalog, preferences, action, kind).has(handler)) {
-    fail :unavailable(handler)
-  }
+  if refusal_for(catalog, preferences, question, handler) is some(refusal) { fail refusal }
 
   // Only what was shown counts as seen, and not a handler that has registered since.
+  action = question.action
   spec before = preferences
   for kind in question.kinds {
     invariant identical(preferences.defaults, before.defaults)

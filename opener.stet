@@ -2,6 +2,7 @@
 
 pub module
 
+import ./broad
 import ./catalog as catalogs
 import ./choices
 import ./decisions { Request, decide }
@@ -61,6 +62,18 @@ pub fn answer(
 ) -> Decision fails Refusal {
   choices.remember_answer(catalog, edit preferences, question, handler, scope)
   decide(catalog, preferences, question.request_after(handler))
+}
+
+// Lists the kinds that an option could be chosen for: those that all of the question's kinds equal
+// or fall under, and that it can take. They're in the order of the first kind's lineage. There are
+// none if `answer` would refuse the handler.
+pub fn covering_kinds(
+  catalog: Catalog,
+  preferences: Preferences,
+  question: Question,
+  handler: Handler,
+) -> List<Kind> {
+  broad.covering_kinds(catalog, preferences, question, handler)
 }
 
 // Decides a question's selection afresh, and keeps the answers that led up to it. Call it if

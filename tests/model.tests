@@ -94,6 +94,19 @@ fn Model.show(edit self, options: [Handler], action: Action, kind: Kind) {
   }
 }
 
+fn Model.refusal(self, question: Question, handler: Handler) -> opener.Refusal? {
+  if not question.options.has(handler) { return :not_offered(handler) }
+  if @options(question.action, question.kinds).has(handler) { none } else { :unavailable(handler) }
+}
+
+fn Model.covering_kinds(self, question: Question, handler: Handler) -> List<Kind> {
+  @lineages[question.kinds[0]].filter(kind => {
+    @refusal(question, handler) is none
+      and question.kinds.all(asked => @lineages[asked].has(kind))
+      and @usable(question.action, kind).has(handler)
+  })
+}
+
 // One selection on its way through its questions.
 data Errand { action: Action, selection: List<Kind>, is_menu: Bool, picks: Map<Kind, Handler> }
 
@@ -204,9 +217,18 @@ fn World.select(edit self, action: Action) {
   @follow(errand, decision)
 }
 
+// What a dialog could show now, however long its question has been open.
+fn World.expect_lists(self, question: Question) {
+  for handler in handlers {
+    expect opener.covering_kinds(@catalog, @preferences, question, handler)
+      == @model.covering_kinds(question, handler)
+  }
+}
+
 fn World.answer(edit self, handler: Handler) {
   if @open.is_empty() { return }
   (errand, question) = @open.remove(@rng.below(@open.size))
+  @expect_lists(question)
   action = errand.action
   scope: Scope = if @rng.below(2) == 0 { :once } else { :always }
   is_fine = question.options.has(handler)
