@@ -6,6 +6,9 @@ import ./names { Handler, Kind }
 import ./preferences { Preferences }
 import ./verdicts { candidates }
 
+// A default that a broad answer may keep or replace.
+pub data NarrowerDefault { kind: Kind, handler: Handler }
+
 pub fn covering_kinds(
   catalog: Catalog,
   preferences: Preferences,
@@ -22,4 +25,21 @@ fn shared_lineage(catalog: Catalog, kinds: [Kind]) -> List<Kind> {
   var shared = Set.of(catalog.lineage(kinds[0]))
   for kind in kinds { shared.retain_all(Set.of(catalog.lineage(kind))) }
   shared.keys()
+}
+
+pub fn narrower_defaults(
+  catalog: Catalog,
+  preferences: Preferences,
+  question: Question,
+  broader: Kind,
+) -> List<NarrowerDefault> {
+  asked = Set.of(question.kinds)
+  var found = List<NarrowerDefault>()
+  for purpose, handler in preferences.defaults {
+    kind = purpose.kind
+    if purpose.action != question.action or kind == broader or asked.has(kind) { continue }
+    if catalog.lineage(kind).has(broader) { found.push(NarrowerDefault { kind, handler }) }
+  }
+
+  found.sorted_by(narrower => narrower.kind)
 }

@@ -29,6 +29,8 @@ pub type Reason = verdicts.Reason
 pub type Scope = choices.Scope
 pub type Refusal = choices.Refusal
 
+pub type NarrowerDefault = broad.NarrowerDefault
+
 // Decides who performs an action on some items, or what to ask the person first. The selection has
 // each item's kind, and the decision refers to items by their positions in it.
 pub fn resolve(
@@ -74,6 +76,17 @@ pub fn covering_kinds(
   handler: Handler,
 ) -> List<Kind> {
   broad.covering_kinds(catalog, preferences, question, handler)
+}
+
+// Lists the defaults for the question's action that are strictly under a kind, other than those of
+// the question's own kinds. They're sorted by kind.
+pub fn narrower_defaults(
+  catalog: Catalog,
+  preferences: Preferences,
+  question: Question,
+  kind: Kind,
+) -> List<NarrowerDefault> {
+  broad.narrower_defaults(catalog, preferences, question, kind)
 }
 
 // Decides a question's selection afresh, and keeps the answers that led up to it. Call it if

@@ -1,5 +1,5 @@
 // The lists that a dialog shows in order to offer a broad answer.
-import opener { Block, Preferences, any_kind, covering_kinds, offer, resolve }
+import opener { Block, Kind, Preferences, any_kind, covering_kinds, offer, resolve, set_default }
 import ./desk { installed, question_in }
 
 test "an option's covering kinds go as far up as it's registered" {
@@ -39,4 +39,29 @@ test "a handler that an ordinary answer would refuse has no covering kinds" {
   catalog.unregister("paint")
   preferences.block(Block { handler: "gallery", kind: "gif" })
   expect covering_kinds(catalog, preferences, question, each("zoom", "paint", "gallery")) == []
+}
+
+// Lists a kind's narrower defaults, for a question about a PNG.
+fn defaults_under(kind: Kind) -> Text {
+  var catalog = installed(), preferences = Preferences.new()
+  question = question_in(resolve(catalog, preferences, "view", ["png"]))
+  catalog.add_parent("apng", "png")
+  catalog.register("paint", "edit", "image")
+  set_default(catalog, edit preferences, "edit", "gif", "paint")
+  set_default(catalog, edit preferences, "view", "text", "notes")
+  set_default(catalog, edit preferences, "view", "png", "gallery")
+  set_default(catalog, edit preferences, "view", "image", "paint")
+  set_default(catalog, edit preferences, "view", "gif", "gallery")
+  set_default(catalog, edit preferences, "view", "apng", "paint")
+  opener.narrower_defaults(catalog, preferences, question, kind)
+    .map(narrower => "{narrower.kind}: {narrower.handler}")
+    .join(", ")
+}
+
+test defaults_under {
+  "*"       => "apng: paint, gif: gallery, image: paint, text: notes"
+  "image"   => "apng: paint, gif: gallery"
+  "png"     => "apng: paint"
+  "gif"     => ""
+  "mystery" => ""
 }

@@ -107,6 +107,18 @@ fn Model.covering_kinds(self, question: Question, handler: Handler) -> List<Kind
   })
 }
 
+fn Model.narrower_defaults(
+  self,
+  question: Question,
+  broader: Kind,
+) -> List<opener.NarrowerDefault> {
+  kinds.sorted().filter_map(kind => {
+    fact = try @defaults.first_where(fact => fact.action == question.action and fact.kind == kind)
+    is_listed = kind != broader and @lineages[kind].has(broader) and not question.kinds.has(kind)
+    if is_listed { opener.NarrowerDefault { kind, handler: fact.handler } } else { none }
+  })
+}
+
 // One selection on its way through its questions.
 data Errand { action: Action, selection: List<Kind>, is_menu: Bool, picks: Map<Kind, Handler> }
 
@@ -222,6 +234,11 @@ fn World.expect_lists(self, question: Question) {
   for handler in handlers {
     expect opener.covering_kinds(@catalog, @preferences, question, handler)
       == @model.covering_kinds(question, handler)
+  }
+
+  for kind in kinds {
+    expect opener.narrower_defaults(@catalog, @preferences, question, kind)
+      == @model.narrower_defaults(question, kind)
   }
 }
 
