@@ -1,13 +1,26 @@
 // Broad answers, such as "always, for all images", and what a dialog needs in order to offer them.
 import ./catalog { Catalog }
-import ./choices { refusal_for }
+import ./choices { Refusal, record_options, refusal_for }
 import ./decisions { Question }
-import ./names { Handler, Kind }
+import ./names { Action, Handler, Kind, Purpose }
 import ./preferences { Preferences }
 import ./verdicts { candidates }
 
 // A default that a broad answer may keep or replace.
 pub data NarrowerDefault { kind: Kind, handler: Handler }
+
+// What a broad answer does with the narrower defaults.
+pub type Narrower = keep | replace
+
+// A broad answer named a kind that isn't now a covering kind. Nothing has been remembered. This
+// isn't a case of Refusal, since hosts that match on that would no longer compile.
+pub data NotCovering { kind: Kind }
+
+NotCovering is Shown {
+  fn text(self) -> Text {
+    "{@kind} doesn't cover all that was asked about, or the handler can't take it"
+  }
+}
 
 pub fn covering_kinds(
   catalog: Catalog,
@@ -42,4 +55,84 @@ pub fn narrower_defaults(
   }
 
   found.sorted_by(narrower => narrower.kind)
+}
+
+pub fn remember_answer(
+  catalog: Catalog,
+  edit preferences: Preferences,
+  question: Question,
+  handler: Handler,
+  covering: Kind,
+  narrower: Narrower,
+) fails Refusal | NotCovering {
+  if refusal_for(catalog, preferences, question, handler) is some(refusal) { fail refusal }
+  if not covering_kinds(catalog, preferences, question, handler).has(covering) {
+    fail NotCovering { kind: covering }
+  }
+
+  giving_way = kinds_giving_way(catalog, preferences, question, handler, covering, narrower)
+  record_options(catalog, edit preferences, question)
+  preferences.mark_seen(question.options, question.action, covering)
+  preferences.set_default(question.action, covering, handler)
+  give_way(catalog, edit preferences, question.action, giving_way, handler)
+}
+
+fn kinds_giving_way(
+  catalog: Catalog,
+  preferences: Preferences,
+  question: Question,
+  handler: Handler,
+  covering: Kind,
+  narrower: Narrower,
+) -> Set<Kind> {
+  var kinds = Set.of(question.kinds)
+  kinds.swap_remove(covering)
+  if narrower == :keep { return kinds }
+
+  for other in narrower_defaults(catalog, preferences, question, covering) {
+    blocked = preferences.blocked_for(question.action, catalog.lineage(other.kind))
+    if not blocked.has(handler) { kinds.add(other.kind) }
+  }
+
+  kinds
+}
+
+// Hands these kinds over to a handler that's the default of a kind above them all. They're left to
+// inherit it, unless that would let another default in.
+fn give_way(
+  catalog: Catalog,
+  edit preferences: Preferences,
+  action: Action,
+  kinds: Set<Kind>,
+  handler: Handler,
+) {
+  for kind in kinds { preferences.clear_default(action, kind) }
+
+  // These are all found before any is set, so that their order doesn't matter.
+  exceptions = needing_own_default(catalog, preferences, action, kinds, handler)
+  for kind in exceptions { preferences.set_default(action, kind, handler) }
+}
+
+// Returns each cleared kind with an heir that now gets another handler. Its heirs are itself, and
+// the kinds that would inherit from it if every cleared kind had a default.
+fn needing_own_default(
+  catalog: Catalog,
+  preferences: Preferences,
+  action: Action,
+  cleared: Set<Kind>,
+  handler: Handler,
+) -> Set<Kind> {
+  var found = Set<Kind>()
+  for heir in catalog.kinds_with_parents() {
+    lineage = catalog.lineage(heir)
+    source = lineage.first_where(kind => {
+      cleared.has(kind) or preferences.defaults.has(Purpose { action, kind })
+    }) else continue
+
+    if cleared.has(source) and preferences.default_for(action, lineage) != handler {
+      found.add(source)
+    }
+  }
+
+  found
 }

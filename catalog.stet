@@ -45,6 +45,8 @@ pub fn Catalog.lineage(self, kind: Kind) -> List<Kind> {
   @hierarchy.lineage(kind)
 }
 
+internal fn Catalog.kinds_with_parents(self) -> List<Kind> { @hierarchy.kinds_with_parents() }
+
 // Says that a handler can perform an action on a kind, and on all that falls under it. A priority
 // only orders a list, and never takes a choice away from the person. Registering again replaces it.
 pub fn Catalog.register(

@@ -74,18 +74,20 @@ pub fn remember_answer(
   }
 
   if refusal_for(catalog, preferences, question, handler) is some(refusal) { fail refusal }
+  record_options(catalog, edit preferences, question)
+  if scope == :always {
+    for kind in question.kinds { preferences.set_default(question.action, kind, handler) }
+  }
+}
 
-  // Only what was shown counts as seen, and not a handler that has registered since.
-  action = question.action
+// Only what was shown counts as seen, and not a handler that has registered since. This goes by the
+// defaults before an answer, so call it before changing them.
+pub fn record_options(catalog: Catalog, edit preferences: Preferences, question: Question) {
   spec before = preferences
   for kind in question.kinds {
     invariant identical(preferences.defaults, before.defaults)
 
-    preferences.record_offer(question.options, action, kind, catalog.lineage(kind))
-  }
-
-  if scope == :always {
-    for kind in question.kinds { preferences.set_default(action, kind, handler) }
+    preferences.record_offer(question.options, question.action, kind, catalog.lineage(kind))
   }
 }
 

@@ -73,6 +73,9 @@ pub fn Hierarchy.lineage(self, kind: Kind) -> List<Kind> {
   kinds
 }
 
+// Any other kind falls under any_kind alone.
+pub fn Hierarchy.kinds_with_parents(self) -> List<Kind> { @parents.keys() }
+
 fn Hierarchy.parents_of(self, kind: Kind) -> List<Kind> { @parents.get(kind) else [] }
 
 fn Hierarchy.reachable_from(self, kind: Kind) -> Set<Kind> {

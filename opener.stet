@@ -30,6 +30,8 @@ pub type Scope = choices.Scope
 pub type Refusal = choices.Refusal
 
 pub type NarrowerDefault = broad.NarrowerDefault
+pub type Narrower = broad.Narrower
+pub type NotCovering = broad.NotCovering
 
 // Decides who performs an action on some items, or what to ask the person first. The selection has
 // each item's kind, and the decision refers to items by their positions in it.
@@ -87,6 +89,21 @@ pub fn narrower_defaults(
   kind: Kind,
 ) -> List<NarrowerDefault> {
   broad.narrower_defaults(catalog, preferences, question, kind)
+}
+
+// Like answering :always, but for one of the handler's covering kinds, as in "for all images". The
+// question's kinds give way to that default. With :replace, so do the narrower defaults, except
+// where the handler is blocked.
+pub fn answer_broadly(
+  catalog: Catalog,
+  edit preferences: Preferences,
+  question: Question,
+  handler: Handler,
+  covering: Kind,
+  narrower: Narrower,
+) -> Decision fails Refusal | NotCovering {
+  broad.remember_answer(catalog, edit preferences, question, handler, covering, narrower)
+  decide(catalog, preferences, question.request_after(handler))
 }
 
 // Decides a question's selection afresh, and keeps the answers that led up to it. Call it if

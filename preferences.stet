@@ -113,9 +113,13 @@ internal fn Preferences.record_offer(
   }
 
   if @nearest_with_default(action, lineage) is some(nearest) {
-    @seen.get_or_insert(Purpose { action, kind: nearest }, Set()).extend(offered)
+    @mark_seen(offered, action, nearest)
   }
 
+  @mark_seen(offered, action, kind)
+}
+
+internal fn Preferences.mark_seen(edit self, offered: [Handler], action: Action, kind: Kind) {
   @seen.get_or_insert(Purpose { action, kind }, Set()).extend(offered)
 }
 

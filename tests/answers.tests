@@ -118,3 +118,19 @@ test "a rival that a new parent brings while a question is open hasn't been seen
   next = question_in(resolve(catalog, preferences, "view", ["png"]))
   expect next.reason == :new_rivals("paint", ["notes"])
 }
+
+test "a host that knows just two scopes and two refusals still compiles" {
+  expect Scope.all.map(scope => Text(scope.name)) == ["once", "always"]
+
+  catalog = installed()
+  var preferences = Preferences.new()
+  question = question_in(resolve(catalog, preferences, "view", ["png"]))
+  _ = answer(catalog, edit preferences, question, "zoom", :always) catch refusal {
+    match refusal {
+      :not_offered(_) => return
+      :unavailable(_) => panic("zoom was never offered")
+    }
+  }
+
+  panic("zoom should have been refused")
+}
