@@ -42,6 +42,8 @@ fn lineage_of(links: [Link], kind: Kind) -> List<Kind> {
 // Only a registration has a priority.
 data Fact { handler: Handler, action: Action, kind: Kind, priority: Int = 0 }
 
+fn Fact.purpose(self) -> opener.Purpose { opener.Purpose { action: @action, kind: @kind } }
+
 data Model {
   links: List<Link> = [],
   lineages: Map<Kind, List<Kind>> = Map.of(kinds, kind => (kind, lineage_of([], kind))),
@@ -55,15 +57,18 @@ fn Model.nearest(self, facts: [Fact], action: Action, kind: Kind) -> List<Fact> 
   @lineages[kind].flat_map(k => facts.filter(fact => fact.action == action and fact.kind == k))
 }
 
+fn Model.is_blocked(self, handler: Handler, action: Action, kind: Kind) -> Bool {
+  @blocks.any(block => {
+    block.handler == handler
+      and (block.action else action) == action
+      and @lineages[kind].has(block.kind)
+  })
+}
+
 fn Model.usable(self, action: Action, kind: Kind) -> List<Handler> {
   handlers.filter(handler => {
-    is_blocked = @blocks.any(block => {
-      block.handler == handler
-        and (block.action else action) == action
-        and @lineages[kind].has(block.kind)
-    })
-
-    not is_blocked and @nearest(@registered, action, kind).any(fact => fact.handler == handler)
+    not @is_blocked(handler, action, kind)
+      and @nearest(@registered, action, kind).any(fact => fact.handler == handler)
   })
 }
 
@@ -117,6 +122,41 @@ fn Model.narrower_defaults(
     is_listed = kind != broader and @lineages[kind].has(broader) and not question.kinds.has(kind)
     if is_listed { opener.NarrowerDefault { kind, handler: fact.handler } } else { none }
   })
+}
+
+// The default that a kind would have, if these were all the defaults.
+fn Model.default_among(self, defaults: [Fact], action: Action, kind: Kind) -> Fact? {
+  @nearest(defaults, action, kind).first()
+}
+
+// The choice's kind is the covering kind.
+fn Model.answer_broadly(edit self, question: Question, choice: Fact, narrower: opener.Narrower) {
+  Fact { handler, action, kind: covering, .. } = choice
+  for kind in question.kinds { @show(question.options, action, kind) }
+  for option in question.options { @shown.push(Fact { ..choice, handler: option }) }
+
+  var giving_way = question.kinds.filter(kind => kind != covering)
+  if narrower == :replace {
+    listed = @narrower_defaults(question, covering).map(other => other.kind)
+    giving_way += listed.filter(kind => not @is_blocked(handler, action, kind))
+  }
+
+  all_set = giving_way.map(kind => Fact { ..choice, kind }) + [choice] + @defaults
+  none_set = all_set.filter(fact => fact.action != action or not giving_way.has(fact.kind))
+  exceptions = giving_way.filter(kind => {
+    heirs = kinds.filter(heir => @default_among(all_set, action, heir)?.kind == kind)
+    heirs.any(heir => @default_among(none_set, action, heir)?.handler != handler)
+  })
+
+  before = @defaults
+  @defaults = exceptions.map(kind => Fact { ..choice, kind }) + none_set
+  for kind in kinds {
+    now = @default_among(@defaults, action, kind)?.handler
+    is_unchanged = now == @default_among(before, action, kind)?.handler
+    expect now == @default_among(all_set, action, kind)?.handler
+    expect now == handler or (is_unchanged and not question.kinds.has(kind))
+    expect is_unchanged or @lineages[kind].has(covering)
+  }
 }
 
 // One selection on its way through its questions.
@@ -211,6 +251,9 @@ data World {
   open: List<(Errand, Question)> = [],
 }
 
+fn World.random_kind(edit self) -> Kind { kinds[@rng.below(kinds.size)] }
+fn World.random_handler(edit self) -> Handler { handlers[@rng.below(handlers.size)] }
+
 fn World.follow(edit self, errand: Errand, decision: Decision) {
   @model.expect_decision(errand, decision)
   if decision is :ask(question) { @open.push((errand, question)) }
@@ -218,7 +261,7 @@ fn World.follow(edit self, errand: Errand, decision: Decision) {
 }
 
 fn World.select(edit self, action: Action) {
-  selection = List.filled_by(@rng.below(5), _ => kinds[@rng.below(kinds.size)])
+  selection = List.filled_by(@rng.below(5), _ => @random_kind())
   errand = Errand { action, selection, is_menu: @rng.below(4) == 0, picks: Map() }
   decision = if errand.is_menu {
     opener.offer(@catalog, @preferences, action, selection)
@@ -267,6 +310,58 @@ fn World.answer(edit self, handler: Handler) {
   @follow(next, decision)
 }
 
+fn World.answer_broadly(edit self, handler: Handler, stray: Kind) {
+  if @open.is_empty() { return }
+  (errand, question) = @open.remove(@rng.below(@open.size))
+  @expect_lists(question)
+  covering = @model.covering_kinds(question, handler)
+  kind = covering.get(@rng.below(covering.size + 1)) else stray
+  narrower: opener.Narrower = if @rng.below(2) == 0 { :keep } else { :replace }
+  refusal = @model.refusal(question, handler)
+
+  decision = opener.answer_broadly(
+    @catalog,
+    edit @preferences,
+    question,
+    handler,
+    kind,
+    narrower,
+  ) catch failure {
+    match failure {
+      opener.Refusal(ordinary) => expect refusal == ordinary
+      opener.NotCovering(named) => expect refusal is none and named.kind == kind
+    }
+
+    expect not covering.has(kind)
+    return @follow(errand, opener.refresh(@catalog, @preferences, question))
+  }
+
+  expect covering.has(kind)
+  @model.answer_broadly(question, Fact { handler, action: errand.action, kind }, narrower)
+  var next = errand
+  for asked in question.kinds { next.picks[asked] = handler }
+  @follow(next, decision)
+}
+
+// The saved form is the only place where a host can read what has been seen.
+data Saved {
+  blocks: List<Block>,
+  defaults: Map<opener.Purpose, Handler>,
+  seen: Map<opener.Purpose, Set<Handler>>,
+}
+
+Saved is json.Json
+
+fn World.expect_saved(self) {
+  var defaults = Map<opener.Purpose, Handler>(), seen = Map<opener.Purpose, Set<Handler>>()
+  for fact in reverse @model.defaults { defaults[fact.purpose()] = fact.handler }
+  for fact in @model.shown { seen.get_or_insert(fact.purpose(), Set()).add(fact.handler) }
+
+  saved = json.decode<Saved>(json.encode(@preferences))
+  expect Set.of(saved.blocks) == Set.of(@model.blocks)
+  expect saved.defaults == defaults and saved.seen == seen
+}
+
 fn World.set_default(edit self, fact: Fact) {
   Fact { handler, action, kind, .. } = fact
   usable = @model.usable(action, kind)
@@ -293,10 +388,10 @@ fn World.add_parent(edit self, kind: Kind, parent: Kind) {
 }
 
 fn World.step(edit self) {
-  handler = handlers[@rng.below(handlers.size)]
+  handler = @random_handler()
   action = actions[@rng.below(actions.size)]
-  kind = kinds[@rng.below(kinds.size)]
-  match @rng.below(27) {
+  kind = @random_kind()
+  match @rng.below(30) {
     0..=3 => {
       priority = @rng.below(3)
       @catalog.register(handler, action, kind, priority)
@@ -323,10 +418,11 @@ fn World.step(edit self) {
     }
     10 => @preferences = json.decode_saved<Preferences>(json.encode(@preferences))
     11..=17 => @select(action)
-    18 | 19 => if @can_add_parents { @add_parent(kind, kinds[@rng.below(kinds.size)]) }
+    18 | 19 => if @can_add_parents { @add_parent(kind, @random_kind()) }
     20 => if @rng.choice(@open) is some((errand, question)) {
       @follow(errand, opener.refresh(@catalog, @preferences, question))
     }
+    21..=23 => @answer_broadly(handler, kind)
     else => @answer(handler)
   }
 }
@@ -336,6 +432,8 @@ fn World.run(edit self) {
     @step()
     for kind in kinds { expect @catalog.lineage(kind) == @model.lineages[kind] }
   }
+
+  @expect_saved()
 }
 
 test "every decision in a long session agrees with the model" (seed: u64) {
@@ -349,4 +447,31 @@ test "every decision in a long session agrees with the model" (seed: u64) {
 test "it still agrees if the hierarchy grows, even while questions are open" (seed: u64) {
   var world = World { rng: random.new(seed), can_add_parents: true }
   world.run()
+}
+
+// An ordinary session seldom has enough parents and defaults for a kind to need its own.
+test "broad answers agree with the model among many parents and defaults" (seed: u64) {
+  var world = World { rng: random.new(seed), can_add_parents: true }
+  for handler in handlers {
+    world.catalog.register(handler, "view", "*")
+    world.model.registered.push(Fact { handler, action: "view", kind: "*" })
+  }
+
+  for _ in 0..20 {
+    world.add_parent(world.random_kind(), world.random_kind())
+    for _ in 0..2 {
+      world.set_default(Fact {
+        handler: world.random_handler(),
+        action: "view",
+        kind: world.random_kind(),
+      })
+    }
+
+    selection: List<Kind> = [world.random_kind(), world.random_kind()]
+    errand = Errand { action: "view", selection, is_menu: true, picks: Map() }
+    world.follow(errand, opener.offer(world.catalog, world.preferences, "view", selection))
+    world.step()
+    world.answer_broadly(world.random_handler(), world.random_kind())
+    world.expect_saved()
+  }
 }
