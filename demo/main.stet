@@ -29,11 +29,23 @@ fn main() {
   preferences = json.decode_saved<Preferences>(json.encode(preferences))
   preferences.block(Block { handler: "Gallery" })
   view(catalog, edit preferences, [cat], [Reply { handler: "Paint", scope: :always }])
+
+  Console.print("One answer settles all images, even a format that was never opened.")
+  view_for_all(
+    catalog,
+    edit preferences,
+    File { name: "wave.gif", kind: "image/gif" },
+    "Zoom",
+    "image",
+  )
+  view(catalog, edit preferences, [cat, File { name: "dog.jpg", kind: "image/jpeg" }], [])
 }
 
 fn installed() -> Catalog {
   var catalog = Catalog.new()
   catalog.add_parent("image/png", "image")
+  catalog.add_parent("image/gif", "image")
+  catalog.add_parent("image/jpeg", "image")
   catalog.add_parent("image/svg+xml", "image")
   catalog.add_parent("image/svg+xml", "text")
   catalog.register("Gallery", "view", "image", priority: 1)
@@ -65,6 +77,30 @@ fn view(catalog: Catalog, edit preferences: Preferences, files: [File], replies:
       }
     }
   }
+}
+
+// The person picks a handler, then a kind to use it for, and agrees to replace what's under that.
+fn view_for_all(
+  catalog: Catalog,
+  edit preferences: Preferences,
+  file: File,
+  pick: Handler,
+  covering: Kind,
+) {
+  :ask(question) = opener.resolve(catalog, preferences, "view", [file.kind]) else {
+    panic("the script expects a question")
+  }
+
+  show(question, [file])
+  kinds = opener.covering_kinds(catalog, preferences, question, pick).map(kind => Text(kind))
+  Console.print("  > {pick}\n  For all of {kinds.join(" / ")}?\n  > {covering}")
+
+  narrower = opener.narrower_defaults(catalog, preferences, question, covering)
+    .map(other => "{other.handler} for {other.kind}")
+  Console.print("  Keep or replace {narrower.join(", ")}?\n  > replace")
+
+  decision = opener.answer_broadly(catalog, edit preferences, question, pick, covering, :replace)
+  if decision is :handler(handler) { Console.print("  {handler} opens {file.name}") }
 }
 
 fn show(question: Question, files: [File]) {
