@@ -60,4 +60,20 @@ fn main() {
   }
 
   Console.print("one item: {(Clock.monotonic() - single) / 1000}")
+  replace_defaults(catalog, edit preferences, selection)
+}
+
+// One answer about every kind leaves a single default, in place of one for each.
+fn replace_defaults(take catalog: Catalog, edit preferences: Preferences, selection: [Kind]) {
+  catalog.register("hex", "view", opener.any_kind)
+  :ask(question) = opener.offer(catalog, preferences, "view", selection) else {
+    panic("a menu should ask")
+  }
+
+  started = Clock.monotonic()
+  decision =
+    opener.answer_broadly(catalog, edit preferences, question, "hex", opener.any_kind, :replace)
+  Console.print("a broad answer: {Clock.monotonic() - started}")
+  if decision is not :handler("hex") { panic("the pick should take everything") }
+  if preferences.defaults.size != 1 { panic("every kind should have given way") }
 }
