@@ -4,6 +4,7 @@ import ./choices { Refusal, record_options, refusal_for }
 import ./decisions { Question }
 import ./names { Action, Handler, Kind, Purpose }
 import ./preferences { Preferences }
+import ./rules { situation }
 import ./verdicts { candidates }
 
 // A default that a broad answer may keep or replace.
@@ -28,6 +29,18 @@ pub fn covering_kinds(
   question: Question,
   handler: Handler,
 ) -> List<Kind> {
+  claim every kind: Kind {
+    result.has(kind)
+      == (question.options.has(handler)
+        and situation(catalog, preferences, question.action, catalog.lineage(kind))
+          .is_usable(handler)
+        and every asked in question.kinds {
+          catalog.falls_under(asked, kind)
+            and situation(catalog, preferences, question.action, catalog.lineage(asked))
+              .is_usable(handler)
+        })
+  }
+
   if refusal_for(catalog, preferences, question, handler) is not none { return [] }
   shared_lineage(catalog, question.kinds)
     .filter(kind => candidates(catalog, preferences, question.action, kind).has(handler))
@@ -35,8 +48,21 @@ pub fn covering_kinds(
 
 // Returns what all of these kinds equal or fall under, in the order of the first one's lineage.
 fn shared_lineage(catalog: Catalog, kinds: [Kind]) -> List<Kind> {
+  claim every other: Kind {
+    result.has(other) == every kind in kinds { catalog.falls_under(kind, other) }
+  }
+
   var shared = Set.of(catalog.lineage(kinds[0]))
-  for kind in kinds { shared.retain_all(Set.of(catalog.lineage(kind))) }
+  for at, kind in kinds {
+    invariant every other: Kind {
+      shared.has(other)
+        == (catalog.falls_under(kinds[0], other)
+          and every i in 0..at { catalog.falls_under(kinds[i], other) })
+    }
+
+    shared.retain_all(Set.of(catalog.lineage(kind)))
+  }
+
   shared.keys()
 }
 
@@ -46,9 +72,19 @@ pub fn narrower_defaults(
   question: Question,
   broader: Kind,
 ) -> List<NarrowerDefault> {
+  claim every other: NarrowerDefault {
+    result.has(other) == rules.is_narrower(catalog, preferences, question, broader, other)
+  }
+
   asked = Set.of(question.kinds)
   var found = List<NarrowerDefault>()
   for purpose, handler in preferences.defaults {
+    invariant every other: NarrowerDefault {
+      is_done = not _rest.has(Purpose { action: question.action, kind: other.kind })
+      found.has(other)
+        == (is_done and rules.is_narrower(catalog, preferences, question, broader, other))
+    }
+
     kind = purpose.kind
     if purpose.action != question.action or kind == broader or asked.has(kind) { continue }
     if catalog.lineage(kind).has(broader) { found.push(NarrowerDefault { kind, handler }) }

@@ -28,6 +28,16 @@ pub fn refusal_for(
   question: Question,
   handler: Handler,
 ) -> Refusal? {
+  claim (result is none)
+    == (question.options.has(handler) and every kind in question.kinds {
+      situation(catalog, preferences, question.action, catalog.lineage(kind)).is_usable(handler)
+    })
+
+  claim if result is some(refusal) {
+    refusal
+      == if question.options.has(handler) { :unavailable(handler) } else { :not_offered(handler) }
+  }
+
   if not question.options.has(handler) { return :not_offered(handler) }
 
   // The handler may have been blocked or removed while the question was open.
@@ -83,6 +93,17 @@ pub fn remember_answer(
 // Only what was shown counts as seen, and not a handler that has registered since. This goes by the
 // defaults before an answer, so call it before changing them.
 pub fn record_options(catalog: Catalog, edit preferences: Preferences, question: Question) {
+  claim preferences.blocks == old preferences.blocks
+  claim identical(preferences.defaults, old preferences.defaults)
+  claim every option: Handler, purpose: Purpose {
+    is_shown = question.options.has(option) and any kind in question.kinds {
+      (old preferences).choice_covers(question.action, kind, catalog.lineage(kind), purpose)
+    }
+
+    preferences.was_offered(option, purpose)
+      == (is_shown or (old preferences).was_offered(option, purpose))
+  }
+
   spec before = preferences
   for kind in question.kinds {
     invariant identical(preferences.defaults, before.defaults)

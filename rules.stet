@@ -4,6 +4,7 @@ import ./decisions { Decision, Split }
 import ./names { Action, Handler, Kind }
 import ./preferences { Preferences }
 import ./verdicts { Reason, Verdict }
+import ./broad
 
 // All that bears on one kind of item.
 pub spec data Situation {
@@ -117,4 +118,18 @@ pub spec fn is_well_formed(decision: Decision, item_count: Int) -> Bool {
       and question.items.size > 0
       and every item in question.items { 0 <= item < item_count }
   }
+}
+
+pub spec fn is_narrower(
+  catalog: Catalog,
+  preferences: Preferences,
+  question: decisions.Question,
+  broader: Kind,
+  other: broad.NarrowerDefault,
+) -> Bool {
+  preferences.defaults.get(names.Purpose { action: question.action, kind: other.kind })
+      == other.handler
+    and other.kind != broader
+    and catalog.falls_under(other.kind, broader)
+    and not question.kinds.has(other.kind)
 }
