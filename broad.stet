@@ -1,10 +1,12 @@
 // Broad answers, such as "always, for all images", and what a dialog needs in order to offer them.
+part proofs/exceptions
+
 import ./catalog { Catalog }
 import ./choices { Refusal, record_options, refusal_for }
 import ./decisions { Question }
 import ./names { Action, Handler, Kind, Purpose }
 import ./preferences { Preferences }
-import ./rules { situation }
+import ./rules { Handover, is_narrower, situation }
 import ./verdicts { candidates }
 
 // A default that a broad answer may keep or replace.
@@ -73,7 +75,7 @@ pub fn narrower_defaults(
   broader: Kind,
 ) -> List<NarrowerDefault> {
   claim every other: NarrowerDefault {
-    result.has(other) == rules.is_narrower(catalog, preferences, question, broader, other)
+    result.has(other) == is_narrower(catalog, preferences, question, broader, other)
   }
 
   asked = Set.of(question.kinds)
@@ -81,8 +83,7 @@ pub fn narrower_defaults(
   for purpose, handler in preferences.defaults {
     invariant every other: NarrowerDefault {
       is_done = not _rest.has(Purpose { action: question.action, kind: other.kind })
-      found.has(other)
-        == (is_done and rules.is_narrower(catalog, preferences, question, broader, other))
+      found.has(other) == (is_done and is_narrower(catalog, preferences, question, broader, other))
     }
 
     kind = purpose.kind
@@ -109,11 +110,10 @@ pub fn remember_answer(
   giving_way = kinds_giving_way(catalog, preferences, question, handler, covering, narrower)
   record_options(catalog, edit preferences, question)
   preferences.mark_seen(question.options, question.action, covering)
-  preferences.set_default(question.action, covering, handler)
-  give_way(catalog, edit preferences, question.action, giving_way, handler)
+  hand_over(catalog, edit preferences, question.action, handler, covering, giving_way)
 }
 
-fn kinds_giving_way(
+pub fn kinds_giving_way(
   catalog: Catalog,
   preferences: Preferences,
   question: Question,
@@ -121,11 +121,41 @@ fn kinds_giving_way(
   covering: Kind,
   narrower: Narrower,
 ) -> Set<Kind> {
+  claim every kind in result {
+    kind != covering and (question.kinds.has(kind) or catalog.falls_under(kind, covering))
+  }
+
+  claim every kind in question.kinds { kind == covering or result.has(kind) }
+  claim every kind: Kind {
+    is_replaced = narrower == :replace
+      and preferences.defaults.has(Purpose { action: question.action, kind })
+      and catalog.falls_under(kind, covering)
+      and not preferences.is_blocked(handler, question.action, catalog.lineage(kind))
+
+    result.has(kind) == (kind != covering and (question.kinds.has(kind) or is_replaced))
+  }
+
   var kinds = Set.of(question.kinds)
   kinds.swap_remove(covering)
   if narrower == :keep { return kinds }
 
-  for other in narrower_defaults(catalog, preferences, question, covering) {
+  others = narrower_defaults(catalog, preferences, question, covering)
+  prove every kind: Kind {
+    if preferences.defaults.get(Purpose { action: question.action, kind }) is some(current) {
+      others.has(NarrowerDefault { kind, handler: current })
+        == (kind != covering
+          and catalog.falls_under(kind, covering)
+          and not question.kinds.has(kind))
+    }
+  }
+
+  for at, other in others {
+    invariant every kind: Kind {
+      is_replaced = (any i in 0..at { others[i].kind == kind })
+        and not preferences.is_blocked(handler, question.action, catalog.lineage(kind))
+      kinds.has(kind) == (is_replaced or (kind != covering and question.kinds.has(kind)))
+    }
+
     blocked = preferences.blocked_for(question.action, catalog.lineage(other.kind))
     if not blocked.has(handler) { kinds.add(other.kind) }
   }
@@ -133,20 +163,97 @@ fn kinds_giving_way(
   kinds
 }
 
-// Hands these kinds over to a handler that's the default of a kind above them all. They're left to
-// inherit it, unless that would let another default in.
-fn give_way(
+// Sets the covering kind's default. The kinds that give way are left to inherit it, unless that
+// would let another handler in.
+fn hand_over(
   catalog: Catalog,
   edit preferences: Preferences,
   action: Action,
-  kinds: Set<Kind>,
-  handler: Handler,
+  pick: Handler,
+  covering: Kind,
+  giving_way: Set<Kind>,
 ) {
-  for kind in kinds { preferences.clear_default(action, kind) }
+  spec plan = Handover { before: old preferences.defaults, action, pick, covering, giving_way }
+  proved require every kind in giving_way {
+    kind != covering and catalog.falls_under(kind, covering)
+  }
+
+  claim preferences.blocks == old preferences.blocks
+  claim every option: Handler, purpose: Purpose {
+    preferences.was_offered(option, purpose) == (old preferences).was_offered(option, purpose)
+  }
+
+  claim plan.may_leave(preferences.defaults)
+  claim every kind: Kind {
+    if catalog.lineage(kind) returns lineage {
+      preferences.nearest_default(action, lineage) == plan.default_if_set(lineage)
+    }
+  }
+
+  claim every kind in giving_way {
+    if preferences.defaults.has(Purpose { action, kind }) {
+      any heir in catalog.kinds_with_parents() { plan.needs_own(kind, catalog.lineage(heir)) }
+    }
+  }
+
+  preferences.set_default(action, covering, pick)
+  spec uncleared = preferences.defaults
+  for kind in giving_way {
+    invariant every purpose: Purpose {
+      is_done =
+        purpose.action == action and giving_way.has(purpose.kind) and not _rest.has(purpose.kind)
+      preferences.defaults.get(purpose) == if is_done { none } else { uncleared.get(purpose) }
+    }
+
+    preferences.clear_default(action, kind)
+  }
+
+  spec cleared = preferences
+  prove leaves(plan, cleared.defaults, Set())
 
   // These are all found before any is set, so that their order doesn't matter.
-  exceptions = needing_own_default(catalog, preferences, action, kinds, handler)
-  for kind in exceptions { preferences.set_default(action, kind, handler) }
+  exceptions = needing_own_default(catalog, preferences, action, giving_way, pick)
+  prove every heir: Kind, kind: Kind {
+    if catalog.lineage(heir) returns lineage {
+      plan.needs_own(kind, lineage) == strays(cleared, action, giving_way, pick, kind, lineage)
+    }
+  } by {
+    strays_need_own(plan, cleared, kind, catalog.lineage(heir))
+  }
+
+  prove every heir: Kind, kind: Kind {
+    if catalog.lineage(heir) returns lineage and plan.needs_own(kind, lineage) {
+      catalog.kinds_with_parents().has(heir)
+    }
+  } by {
+    exception_takes_a_third_kind(plan, kind, catalog.lineage(heir))
+  }
+
+  prove every heir: Kind, kind: Kind {
+    if catalog.lineage(heir) returns lineage and plan.needs_own(kind, lineage) {
+      exceptions.has(kind)
+    }
+  }
+
+  for kind in exceptions {
+    invariant every purpose: Purpose {
+      is_done =
+        purpose.action == action and exceptions.has(purpose.kind) and not _rest.has(purpose.kind)
+      preferences.defaults.get(purpose)
+        == if is_done { some(pick) } else { cleared.defaults.get(purpose) }
+    }
+
+    preferences.set_default(action, kind, pick)
+  }
+
+  prove leaves(plan, preferences.defaults, exceptions)
+  prove every kind: Kind {
+    if catalog.lineage(kind) returns lineage {
+      preferences.nearest_default(action, lineage) == plan.default_if_set(lineage)
+    }
+  } by {
+    exceptions_are_enough(plan, preferences, exceptions, catalog.lineage(kind))
+  }
 }
 
 // Returns each cleared kind with an heir that now gets another handler. Its heirs are itself, and
@@ -158,8 +265,28 @@ fn needing_own_default(
   cleared: Set<Kind>,
   handler: Handler,
 ) -> Set<Kind> {
+  claim every kind in result { cleared.has(kind) }
+  claim every kind: Kind {
+    result.has(kind) == any heir in catalog.kinds_with_parents() {
+      strays(preferences, action, cleared, handler, kind, catalog.lineage(heir))
+    }
+  }
+
   var found = Set<Kind>()
-  for heir in catalog.kinds_with_parents() {
+  for at, heir in catalog.kinds_with_parents() {
+    invariant every kind: Kind {
+      found.has(kind) == any i in 0..at {
+        strays(
+          preferences,
+          action,
+          cleared,
+          handler,
+          kind,
+          catalog.lineage(catalog.kinds_with_parents()[i]),
+        )
+      }
+    }
+
     lineage = catalog.lineage(heir)
     source = lineage.first_where(kind => {
       cleared.has(kind) or preferences.defaults.has(Purpose { action, kind })

@@ -74,7 +74,20 @@ pub fn Hierarchy.lineage(self, kind: Kind) -> List<Kind> {
 }
 
 // Any other kind falls under any_kind alone.
-pub fn Hierarchy.kinds_with_parents(self) -> List<Kind> { @parents.keys() }
+pub fn Hierarchy.kinds_with_parents(self) -> List<Kind> {
+  claim not result.has(any_kind)
+  claim every kind: Kind, other: Kind {
+    if @falls_under(kind, other) { result.has(kind) or other == kind or other == any_kind }
+  }
+
+  prove every kind: Kind, other: Kind {
+    if not @parents.has(kind) and leads_to(@parents, kind, other) { other == kind }
+  } by {
+    closed_list_has_every_ancestor(@parents, kind, [kind])
+  }
+
+  @parents.keys()
+}
 
 fn Hierarchy.parents_of(self, kind: Kind) -> List<Kind> { @parents.get(kind) else [] }
 

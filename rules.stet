@@ -1,10 +1,10 @@
 // What NOTES.md's rules mean, for claims to use. Nothing here is compiled.
+import ./broad { NarrowerDefault }
 import ./catalog { Catalog }
-import ./decisions { Decision, Split }
-import ./names { Action, Handler, Kind }
+import ./decisions { Decision, Question, Split }
+import ./names { Action, Handler, Kind, Purpose }
 import ./preferences { Preferences }
 import ./verdicts { Reason, Verdict }
-import ./broad
 
 // All that bears on one kind of item.
 pub spec data Situation {
@@ -123,13 +123,63 @@ pub spec fn is_well_formed(decision: Decision, item_count: Int) -> Bool {
 pub spec fn is_narrower(
   catalog: Catalog,
   preferences: Preferences,
-  question: decisions.Question,
+  question: Question,
   broader: Kind,
-  other: broad.NarrowerDefault,
+  other: NarrowerDefault,
 ) -> Bool {
-  preferences.defaults.get(names.Purpose { action: question.action, kind: other.kind })
-      == other.handler
+  preferences.defaults.get(Purpose { action: question.action, kind: other.kind }) == other.handler
     and other.kind != broader
     and catalog.falls_under(other.kind, broader)
     and not question.kinds.has(other.kind)
+}
+
+// A broad answer, and the defaults that it starts from.
+pub spec data Handover {
+  before: Map<Purpose, Handler>,
+  action: Action,
+  pick: Handler,
+  covering: Kind,
+  giving_way: Set<Kind>,
+}
+
+// A kind's own default, if each kind that gives way were set to the pick.
+pub spec fn Handover.own_if_set(self, kind: Kind) -> Handler? {
+  if kind == @covering or @giving_way.has(kind) { return @pick }
+  @before.get(Purpose { action: @action, kind })
+}
+
+// The kind whose default would then apply.
+pub spec fn Handover.source_if_set(self, lineage: [Kind]) -> Kind? {
+  at = try lineage.find_where(kind => @own_if_set(kind) is not none)
+  lineage[at]
+}
+
+pub spec fn Handover.default_if_set(self, lineage: [Kind]) -> Handler? {
+  @own_if_set(try @source_if_set(lineage))
+}
+
+// The default that would apply if the kinds that give way were all left with none.
+pub spec fn Handover.default_if_cleared(self, lineage: [Kind]) -> Handler? {
+  at = try lineage.find_where(kind => @own_if_set(kind) is not none and not @giving_way.has(kind))
+  @own_if_set(lineage[at])
+}
+
+// Whether the kind with this lineage is a reason for one that gives way to have its own default.
+pub spec fn Handover.needs_own(self, kind: Kind, lineage: [Kind]) -> Bool {
+  @giving_way.has(kind)
+    and @source_if_set(lineage) == kind
+    and @default_if_cleared(lineage) != @pick
+}
+
+// The covering kind has the pick, a kind that gives way has that or none, and the rest are
+// untouched.
+pub spec fn Handover.may_leave(self, after: Map<Purpose, Handler>) -> Bool {
+  every purpose: Purpose {
+    if purpose.action != @action {
+      after.get(purpose) == @before.get(purpose)
+    } else {
+      after.get(purpose) == @own_if_set(purpose.kind)
+        or (@giving_way.has(purpose.kind) and not after.has(purpose))
+    }
+  }
 }
