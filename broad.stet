@@ -102,6 +102,53 @@ pub fn remember_answer(
   covering: Kind,
   narrower: Narrower,
 ) fails Refusal | NotCovering {
+  spec plan = Handover {
+    before: old preferences.defaults,
+    action: question.action,
+    pick: handler,
+    covering,
+    giving_way: kinds_giving_way(catalog, old preferences, question, handler, covering, narrower),
+  }
+
+  claim if succeeds { plan.may_leave(preferences.defaults) }
+  claim if succeeds {
+    every kind: Kind {
+      if catalog.lineage(kind) returns lineage {
+        preferences.nearest_default(plan.action, lineage) == plan.default_if_set(lineage)
+      }
+    }
+  }
+
+  claim if succeeds {
+    every kind in plan.giving_way {
+      preferences.defaults.has(Purpose { action: plan.action, kind })
+        == any heir in catalog.kinds_with_parents() { plan.needs_own(kind, catalog.lineage(heir)) }
+    }
+  }
+
+  claim if succeeds {
+    every action: Action, kind: Kind {
+      if catalog.lineage(kind) returns lineage {
+        now = preferences.nearest_default(action, lineage)
+        now == (old preferences).nearest_default(action, lineage)
+          or (now == handler and action == plan.action and catalog.falls_under(kind, covering))
+      }
+    }
+  }
+
+  claim if succeeds {
+    every option: Handler, purpose: Purpose {
+      is_reached = purpose == Purpose { action: plan.action, kind: covering }
+        or any kind in question.kinds {
+          (old preferences).choice_covers(question.action, kind, catalog.lineage(kind), purpose)
+        }
+
+      preferences.was_offered(option, purpose)
+        == ((is_reached and question.options.has(option))
+          or (old preferences).was_offered(option, purpose))
+    }
+  }
+
   if refusal_for(catalog, preferences, question, handler) is some(refusal) { fail refusal }
   if not covering_kinds(catalog, preferences, question, handler).has(covering) {
     fail NotCovering { kind: covering }
@@ -111,9 +158,26 @@ pub fn remember_answer(
   record_options(catalog, edit preferences, question)
   preferences.mark_seen(question.options, question.action, covering)
   hand_over(catalog, edit preferences, question.action, handler, covering, giving_way)
+  prove every kind: Kind, middle: Kind {
+    if catalog.falls_under(kind, middle) and giving_way.has(middle) {
+      catalog.falls_under(kind, covering)
+    }
+  } by {
+    catalog.is_transitive(kind, middle, covering)
+  }
+
+  prove every action: Action, kind: Kind {
+    if catalog.lineage(kind) returns lineage {
+      now = preferences.nearest_default(action, lineage)
+      now == (old preferences).nearest_default(action, lineage)
+        or (now == handler and action == plan.action and catalog.falls_under(kind, covering))
+    }
+  } by {
+    no_third_handler(plan, old preferences, preferences, action, catalog.lineage(kind))
+  }
 }
 
-pub fn kinds_giving_way(
+fn kinds_giving_way(
   catalog: Catalog,
   preferences: Preferences,
   question: Question,
@@ -191,9 +255,8 @@ fn hand_over(
   }
 
   claim every kind in giving_way {
-    if preferences.defaults.has(Purpose { action, kind }) {
-      any heir in catalog.kinds_with_parents() { plan.needs_own(kind, catalog.lineage(heir)) }
-    }
+    preferences.defaults.has(Purpose { action, kind })
+      == any heir in catalog.kinds_with_parents() { plan.needs_own(kind, catalog.lineage(heir)) }
   }
 
   preferences.set_default(action, covering, pick)

@@ -103,6 +103,12 @@ pub spec fn Catalog.falls_under(self, kind: Kind, other: Kind) -> Bool {
   @hierarchy.falls_under(kind, other)
 }
 
+internal proof fn Catalog.is_transitive(self, first: Kind, middle: Kind, last: Kind) {
+  claim if @falls_under(first, middle) and @falls_under(middle, last) { @falls_under(first, last) }
+
+  @hierarchy.is_transitive(first, middle, last)
+}
+
 pub spec fn Catalog.is_registered(self, handler: Handler, purpose: Purpose) -> Bool {
   @priorities.get(purpose) is some(handlers) and handlers.has(handler)
 }

@@ -120,6 +120,12 @@ internal fn Preferences.record_offer(
 }
 
 internal fn Preferences.mark_seen(edit self, offered: [Handler], action: Action, kind: Kind) {
+  claim identical(self, Preferences { ..old self, seen: @seen })
+  claim every handler: Handler, purpose: Purpose {
+    is_shown = offered.has(handler) and purpose == Purpose { action, kind }
+    @was_offered(handler, purpose) == (is_shown or (old self).was_offered(handler, purpose))
+  }
+
   @seen.get_or_insert(Purpose { action, kind }, Set()).extend(offered)
 }
 

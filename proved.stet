@@ -1,12 +1,15 @@
 // The harm that must never happen, stated of the calls that other programs make. This file is only
 // here for its proofs, and can't be imported.
 import ./names { Action, Handler, Kind, Purpose }
+import ./broad { Narrower, NarrowerDefault }
 import ./catalog { Catalog }
 import ./choices { Scope }
 import ./decisions { Decision, Question, Request, decide }
-import ./opener { answer, offer, refresh, resolve, set_default }
+import ./opener {
+  answer, answer_broadly, covering_kinds, narrower_defaults, offer, refresh, resolve, set_default,
+}
 import ./preferences { Preferences }
-import ./rules { Situation, is_well_formed, situation }
+import ./rules { Handover, Situation, is_narrower, is_well_formed, situation }
 
 spec fn gives(decision: Decision, item: Int, handler: Handler) -> Bool {
   match decision {
@@ -541,4 +544,122 @@ pub fn new_default_is_used(
   }
 
   decision
+}
+
+// A dialog is shown just the narrower defaults, so none that an answer replaces is left out.
+pub fn narrower_defaults_are_listed(
+  catalog: Catalog,
+  preferences: Preferences,
+  question: Question,
+  kind: Kind,
+) -> List<NarrowerDefault> {
+  claim every other: NarrowerDefault {
+    result.has(other) == is_narrower(catalog, preferences, question, kind, other)
+  }
+
+  narrower_defaults(catalog, preferences, question, kind)
+}
+
+// A broad answer is accepted just if a dialog could list its kind, and then the question's items go
+// to the pick.
+pub fn broad_answer_is_followed(
+  catalog: Catalog,
+  edit preferences: Preferences,
+  question: Question,
+  handler: Handler,
+  covering: Kind,
+  narrower: Narrower,
+) -> Decision {
+  claim succeeds == covering_kinds(catalog, old preferences, question, handler).has(covering)
+  claim succeeds
+    == (question.options.has(handler)
+      and situation(catalog, old preferences, question.action, catalog.lineage(covering))
+        .is_usable(handler)
+      and every kind in question.kinds {
+        catalog.falls_under(kind, covering)
+          and situation(catalog, old preferences, question.action, catalog.lineage(kind))
+            .is_usable(handler)
+      })
+
+  claim if fails { identical(preferences, old preferences) }
+  claim if succeeds {
+    every item in question.items {
+      if result is :ask(next) {
+        not next.items.has(item) and next.request.picks.get(next.request.selection[item]) == handler
+      } else {
+        gives(result, item, handler)
+      }
+    }
+  }
+
+  answer_broadly(catalog, edit preferences, question, handler, covering, narrower)
+}
+
+// The kinds that were asked about get the pick. Any other has that or what it had, and nothing
+// changes for another action, or outside the covering kind.
+pub fn broad_answer_brings_no_third_handler(
+  catalog: Catalog,
+  edit preferences: Preferences,
+  question: Question,
+  handler: Handler,
+  covering: Kind,
+  narrower: Narrower,
+  purpose: Purpose,
+) {
+  spec lineage = catalog.lineage(purpose.kind)
+  spec before = (old preferences).nearest_default(purpose.action, lineage)
+
+  claim if succeeds and purpose.action == question.action and question.kinds.has(purpose.kind) {
+    preferences.nearest_default(purpose.action, lineage) == handler
+  }
+
+  claim preferences.nearest_default(purpose.action, lineage) == before
+    or (preferences.nearest_default(purpose.action, lineage) == handler
+      and purpose.action == question.action
+      and catalog.falls_under(purpose.kind, covering))
+
+  _ = answer_broadly(catalog, edit preferences, question, handler, covering, narrower)
+}
+
+// A stored default only changes if the person chose that: it's for the covering kind or one that
+// they were asked about, or it's a narrower one that they said to replace.
+pub fn broad_answer_forgets_nothing_else(
+  catalog: Catalog,
+  edit preferences: Preferences,
+  question: Question,
+  handler: Handler,
+  covering: Kind,
+  narrower: Narrower,
+  purpose: Purpose,
+) {
+  spec kind = purpose.kind
+  spec is_replaced = narrower == :replace
+    and (old preferences).defaults.has(purpose)
+    and not (old preferences).is_blocked(handler, purpose.action, catalog.lineage(kind))
+  spec is_chosen = purpose.action == question.action
+    and catalog.falls_under(kind, covering)
+    and (kind == covering or question.kinds.has(kind) or is_replaced)
+
+  claim preferences.blocks == old preferences.blocks
+  claim if succeeds and is_chosen {
+    preferences.defaults.get(purpose) == handler
+      or (kind != covering and not preferences.defaults.has(purpose))
+  } else {
+    preferences.defaults.get(purpose) == (old preferences).defaults.get(purpose)
+  }
+
+  claim if succeeds {
+    is_reached = purpose == Purpose { action: question.action, kind: covering }
+      or any asked in question.kinds {
+        (old preferences).choice_covers(question.action, asked, catalog.lineage(asked), purpose)
+      }
+
+    every option: Handler {
+      preferences.was_offered(option, purpose)
+        == ((is_reached and question.options.has(option))
+          or (old preferences).was_offered(option, purpose))
+    }
+  }
+
+  _ = answer_broadly(catalog, edit preferences, question, handler, covering, narrower)
 }

@@ -84,6 +84,13 @@ proof fn chains_join(parents: Parents, first: Kind, middle: Kind, last: Kind) {
   }
 }
 
+pub proof fn Hierarchy.is_transitive(self, first: Kind, middle: Kind, last: Kind) {
+  claim if @falls_under(first, middle) and @falls_under(middle, last) { @falls_under(first, last) }
+
+  chains_join(@parents, first, middle, last)
+  closed_list_has_every_ancestor(@parents, any_kind, [any_kind])
+}
+
 spec fn is_one_more_link(before: Parents, after: Parents, kind: Kind, parent: Kind) -> Bool {
   every a: Kind, b: Kind {
     is_link(after, a, b) == (is_link(before, a, b) or (a == kind and b == parent))

@@ -60,3 +60,18 @@ proof fn exception_takes_a_third_kind(plan: Handover, kind: Kind, lineage: [Kind
     any other in lineage { other != kind and other != plan.covering }
   }
 }
+
+proof fn no_third_handler(
+  plan: Handover,
+  before: Preferences,
+  after: Preferences,
+  action: Action,
+  lineage: [Kind],
+) {
+  require identical(plan.before, before.defaults), plan.may_leave(after.defaults)
+  require after.nearest_default(plan.action, lineage) == plan.default_if_set(lineage)
+  claim after.nearest_default(action, lineage) == before.nearest_default(action, lineage)
+    or (after.nearest_default(action, lineage) == plan.pick
+      and action == plan.action
+      and any kind in lineage { kind == plan.covering or plan.giving_way.has(kind) })
+}
