@@ -11,6 +11,22 @@ import ./opener {
 import ./preferences { Preferences }
 import ./rules { Handover, Situation, is_narrower, is_well_formed, situation }
 
+// Either sort of answer, for the claims that hold of both.
+pub type Reply = ordinary(Handler, Scope) | broad(Handler, Kind, Narrower)
+
+fn respond(
+  catalog: Catalog,
+  edit preferences: Preferences,
+  question: Question,
+  reply: Reply,
+) -> Decision {
+  match reply {
+    :ordinary(handler, scope) => answer(catalog, edit preferences, question, handler, scope)
+    :broad(handler, covering, narrower) =>
+      answer_broadly(catalog, edit preferences, question, handler, covering, narrower)
+  }
+}
+
 spec fn gives(decision: Decision, item: Int, handler: Handler) -> Bool {
   match decision {
     :handler(chosen) => chosen == handler
@@ -132,7 +148,7 @@ pub fn later_decision_is_safe(
   catalog: Catalog,
   edit preferences: Preferences,
   question: Question,
-  reply: (Handler, Scope)?,
+  reply: Reply?,
 ) -> Decision {
   spec request = question.request
 
@@ -146,8 +162,8 @@ pub fn later_decision_is_safe(
     }
   }
 
-  (handler, scope) = reply else return refresh(catalog, preferences, question)
-  answer(catalog, edit preferences, question, handler, scope)
+  given = reply else return refresh(catalog, preferences, question)
+  respond(catalog, edit preferences, question, given)
 }
 
 // An answer is accepted if its handler was offered and can still take the items, and then they go
@@ -183,7 +199,7 @@ pub fn earlier_pick_is_kept(
   catalog: Catalog,
   edit preferences: Preferences,
   question: Question,
-  reply: (Handler, Scope)?,
+  reply: Reply?,
   item: Size,
 ) -> Decision {
   require item < question.request.selection.size
@@ -206,8 +222,8 @@ pub fn earlier_pick_is_kept(
     if result is :ask(_) { not asks_about(result, item) } else { gives(result, item, pick) }
   }
 
-  (handler, scope) = reply else return refresh(catalog, preferences, question)
-  answer(catalog, edit preferences, question, handler, scope)
+  given = reply else return refresh(catalog, preferences, question)
+  respond(catalog, edit preferences, question, given)
 }
 
 // If nothing has changed since a question was asked, each of its options is accepted.
@@ -232,7 +248,7 @@ pub fn item_is_asked_about_once(
   catalog: Catalog,
   edit preferences: Preferences,
   request: Request,
-  replies: [(Handler, Scope)],
+  replies: [Reply],
   item: Size,
 ) -> Int {
   require item < request.selection.size
@@ -242,7 +258,7 @@ pub fn item_is_asked_about_once(
   claim if succeeds { result <= 1 }
 
   var decision = decide(catalog, preferences, request), times = 0
-  for (handler, scope) in replies {
+  for reply in replies {
     invariant 0 <= times <= 1 and preferences.blocks == old preferences.blocks
     invariant if decision is :ask(next) {
       next.action == request.action and identical(next.request.selection, request.selection)
@@ -256,7 +272,7 @@ pub fn item_is_asked_about_once(
 
     :ask(question) = copy decision else break
     if question.items.has(item) { times += 1 }
-    decision = answer(catalog, edit preferences, question, handler, scope)
+    decision = respond(catalog, edit preferences, question, reply)
   }
 
   times
@@ -368,7 +384,7 @@ pub fn default_is_respected_later(
   catalog: Catalog,
   edit preferences: Preferences,
   question: Question,
-  reply: (Handler, Scope)?,
+  reply: Reply?,
   item: Size,
 ) -> Decision {
   require item < question.request.selection.size
@@ -382,7 +398,7 @@ pub fn default_is_respected_later(
   }
 
   decision = match reply {
-    some((handler, scope)) => answer(catalog, edit preferences, question, handler, scope)
+    some(given) => respond(catalog, edit preferences, question, given)
     none => refresh(catalog, preferences, question)
   }
 
@@ -461,7 +477,7 @@ pub fn answered_rivals_are_not_new(
   catalog: Catalog,
   edit preferences: Preferences,
   question: Question,
-  reply: (Handler, Scope),
+  reply: Reply,
   later: Catalog,
   kind: Kind,
 ) -> Decision {
@@ -470,7 +486,7 @@ pub fn answered_rivals_are_not_new(
     every rival in rivals { not question.options.has(rival) }
   }
 
-  _ = answer(catalog, edit preferences, question, reply.0, reply.1)
+  _ = respond(catalog, edit preferences, question, reply)
   selection: List<Kind> = [kind]
   decision = resolve(later, preferences, question.action, selection)
   lineage = later.lineage(kind)
