@@ -110,6 +110,9 @@ pub fn remember_answer(
     giving_way: kinds_giving_way(catalog, old preferences, question, handler, covering, narrower),
   }
 
+  claim succeeds == covering_kinds(catalog, old preferences, question, handler).has(covering)
+  claim if fails { identical(preferences, old preferences) }
+  claim preferences.blocks == old preferences.blocks
   claim if succeeds { plan.may_leave(preferences.defaults) }
   claim if succeeds {
     every kind: Kind {

@@ -608,7 +608,20 @@ pub fn broad_answer_is_followed(
     }
   }
 
-  answer_broadly(catalog, edit preferences, question, handler, covering, narrower)
+  decision = answer_broadly(catalog, edit preferences, question, handler, covering, narrower)
+
+  // Without this, the last claim takes a much longer search.
+  prove every item in question.items {
+    here = situation(
+      catalog,
+      preferences,
+      question.action,
+      catalog.lineage(question.request.selection[item]),
+    )
+    here.is_usable(handler) and here.accepts(decision, item, handler, question.request.wants_menu)
+  }
+
+  decision
 }
 
 // The kinds that were asked about get the pick. Any other has that or what it had, and nothing
