@@ -104,10 +104,7 @@ pub fn record_options(catalog: Catalog, edit preferences: Preferences, question:
       == (is_shown or (old preferences).was_offered(option, purpose))
   }
 
-  spec before = preferences
   for kind in question.kinds {
-    invariant identical(preferences.defaults, before.defaults)
-
     preferences.record_offer(question.options, question.action, kind, catalog.lineage(kind))
   }
 }
