@@ -402,6 +402,10 @@ pub fn default_is_respected_later(
     none => refresh(catalog, preferences, question)
   }
 
+  // Without this, the next step takes a much longer search.
+  prove situation(catalog, preferences, question.action, lineage)
+    .accepts(decision, item, none, question.request.wants_menu)
+
   prove if asks_about(decision, item)
       and decision is :ask(next)
       and next.reason is :new_rivals(_, rivals) {
