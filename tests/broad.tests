@@ -215,3 +215,21 @@ test "an answer about a kind that was never declared can cover everything" {
   viewer.answer(viewer.menu(["mystery"]), "Hex", "*", :replace)
   expect viewer.defaults() == "*: Hex"
 }
+
+test "with questions open in two windows, replacing goes by the defaults as they are by then" {
+  var viewer = Viewer.new()
+  older = question_in(viewer.open(["png"]))
+  viewer.answer(question_in(viewer.open(["gif"])), "Gallery", "gif", :keep)
+  expect viewer.defaults_under(older, "image") == "gif: Gallery"
+  viewer.answer(older, "Paint", "image", :replace)
+  expect viewer.defaults() == "image: Paint"
+}
+
+test "a kind that comes to inherit a pick that's blocked for it is asked about" {
+  var viewer = with_a_default_for_each_format()
+  viewer.declare("animation", ["gif"])
+  viewer.preferences.block(Block { handler: "Paint", kind: "animation" })
+  viewer.answer(viewer.menu(["png"]), "Paint", "image", :replace)
+  question = question_in(viewer.open(["animation"]))
+  expect question.reason == :unavailable("Paint") and question.options == ["Gallery"]
+}
