@@ -39,7 +39,7 @@ Gallery takes [0]
 Notes takes [1]
 nothing takes [2]
 ```
-demo/main.stet is a longer example, with new rivals, blocks and a restart.
+demo/main.stet is a longer example, with new rivals, blocks, a restart and a broad answer.
 
 ## The calls
 A `Catalog` holds what's installed, and `Preferences` hold what one person has decided. Actions,
@@ -55,6 +55,9 @@ as in `Kind(text)`. Every kind falls under `any_kind`, which is `"*"`.
 | `resolve(catalog, preferences, action, selection)` | Returns one handler, a split, a question, or `:unhandled`. |
 | `offer(catalog, preferences, action, selection)` | The same for an "Open with" menu, so it asks even if there's a default. |
 | `answer(catalog, edit preferences, question, handler, scope)` | Takes an answer, `:once` or `:always`, and returns the next decision. Fails if the handler wasn't offered, or has since been blocked or removed. |
+| `covering_kinds(catalog, preferences, question, handler)` | Lists the kinds that an option could be chosen for, such as `image/png` and `image`. |
+| `narrower_defaults(catalog, preferences, question, kind)` | Lists the action's defaults strictly under a kind, other than the question's own. Each has a `kind` and a `handler`. |
+| `answer_broadly(catalog, edit preferences, question, handler, covering, narrower)` | Answers "always, for all images", and will `:keep` or `:replace` the narrower defaults. Fails as `answer` does, and then with `NotCovering { kind }`. |
 | `refresh(catalog, preferences, question)` | Decides afresh and keeps earlier answers. Call it if `answer` fails, or if the person blocks an option from the dialog. |
 | `set_default(catalog, edit preferences, action, kind, handler)` | Sets a default for a kind and all under it. Fails if the handler can't take that kind, or is blocked. |
 | `preferences.clear_default(action, kind)` | Forgets one. `preferences.defaults` lists them. |
@@ -77,12 +80,13 @@ For each kind of item, counting only handlers that are registered for it and are
 | A rival of the default hasn't been seen | A question, `:new_rivals(current, rivals)` |
 | Otherwise | The default |
 
-NOTES.md has the finer rules, such as how options are ranked.
+NOTES.md has the finer rules, such as how options are ranked, and which defaults give way to a broad
+answer.
 
 ## What's proved
 These hold for any catalog, preferences and selection, of calls that return. Most are stated in
-proved.stet, and the rest on the methods of `Catalog` and `Preferences`. rules.stet defines the table
-above.
+proved.stet, and the rest in broad.stet and on the methods of `Catalog` and `Preferences`. rules.stet
+defines the table above.
 
 **Decisions**
 - A handler is never chosen or offered for an item that a block covers, or unless it registered for
@@ -91,27 +95,40 @@ above.
 - A split has each item exactly once, and an item is only unhandled if no unblocked handler can take it.
 - `resolve` never gives an item with a default to another handler. It asks about that item only if
   the default is unavailable or has a rival that hasn't been seen, and doesn't use it while it has one.
-  `answer` and `refresh` do the same for the items that haven't been answered for, except that a menu
-  may ask about any of them.
+  `answer`, `answer_broadly` and `refresh` do the same for the items that haven't been answered for,
+  except that a menu may ask about any of them.
 - With no default, `resolve` gives an item to a handler only if no other can take it, and asks about
   it only if there are at least two options.
 - A question from `resolve` offers every unblocked handler that can take its items.
 - `offer` asks a question whenever any of the items can be handled.
 
 **Answers**
-- An answer is accepted just if its handler was offered and can still take the question's kinds. So
-  if nothing has changed, any option is. A refused answer changes nothing.
+- An ordinary answer is accepted just if its handler was offered and can still take the question's
+  kinds. So if nothing has changed, any option is. A refused answer of either sort changes nothing.
 - The question's items go to the handler that was picked. If other questions come first, the pick is
-  kept through each `answer` and `refresh`, and those items aren't asked about again unless their
+  kept through each answer and `refresh`, and those items aren't asked about again unless their
   handler can no longer take them.
 - While nothing else changes, no item is asked about twice. Every question has an item, so answering
   comes to an end.
 - `:once` leaves the defaults alone, `:always` changes just those of the question's kinds, and
   neither touches a block.
-- An answer records exactly its options as seen, for its action alone, on the question's kinds and
-  those whose defaults they were inheriting. So an option isn't then a new rival for the question's
-  kinds. No rival is hidden for another action, or for a kind that falls under neither one of them
-  nor a broader kind of theirs that has a default. A default for `any_kind` leaves no such kind.
+- An ordinary answer records exactly its options as seen, for its action alone, on the question's
+  kinds and those whose defaults they were inheriting. So an option isn't then a new rival for the
+  question's kinds. No rival is hidden for another action, or for a kind that falls under neither one
+  of them nor a broader kind of theirs that has a default. A default for `any_kind` leaves no such kind.
+
+**Broad answers**
+- The two lists have just the covering kinds and the narrower defaults, as NOTES.md defines them. A
+  broad answer is accepted just if its kind is a covering kind.
+- Afterwards the question's kinds have the pick as their default. Every other kind has the pick or
+  what it had before, and never a third handler.
+- No block changes. Nor does any default, stored or inherited, for another action or for a kind
+  outside the covering kind.
+- The pick is stored for the covering kind. Any other stored default changes only if its kind gives
+  way: it's one of the question's, or the answer was `:replace` and the pick isn't blocked for it.
+- Every kind has the handler that it would have if each kind that gives way were set to the pick. Such
+  a kind has its own default just where the exception in NOTES.md applies.
+- It records as seen what an ordinary answer would, and the options for the covering kind, and no more.
 
 **Settings**
 - `set_default` is accepted just if the handler can take the kind and isn't blocked. It changes that
@@ -132,14 +149,17 @@ above.
   take the first one in the lineage, whatever its order.
 - Priorities, the ranking of options, and the order of a split's handlers and items.
 - Which kinds share a question, which question comes first, and which handlers a menu leaves out.
+- The order of covering kinds and of narrower defaults, and which refusal a broad answer gets.
 - That saved preferences read back.
 - That no call panics. Indexes and lookups that aren't proved safe are checked at run time.
 
 Long random sessions are compared with a plain model, down to the order of each lineage, question and
 split. They keep several questions open while handlers, blocks, defaults and the hierarchy change.
 test/large.stet uses 5,000 kinds, 2,000 handlers and 1,000 blocks. With those, one item took about
-0.1 ms, and a million took about 0.5 s for each call.
+0.1 ms, and a million took about 0.5 s for each call, or 1 s for a broad answer about them all.
 
 Some costs are products. An answer saves each option for each of its kinds, so one about 5,000 kinds
 with 2,000 options adds about 145 MB of JSON. A call reads every block for each kind that's selected,
 `unregister` visits every registered kind, and `add_parent` visits every ancestor of the parent.
+A broad answer works out the lineage of every declared kind. Replacing a million defaults took about
+2 s, and 4,000 in a single chain of parents took 9 s.
