@@ -1,13 +1,13 @@
 # Notes
 
 ## Open questions
-- **Does "replace" cover a default that was set while the dialog was open?** We say yes: an answer
-  goes by the narrower defaults as they are when it's given, so it can replace one that was just set
-  in another window. The alternative is for the host to pass the list that it showed, and for the
-  answer to be refused if that has changed.
+- **What does a rename do to blocks?** The ticket doesn't say, so rule 1 decides: the new name gets
+  each of the old name's blocks, and the old name keeps them. If they didn't follow, an update could
+  hand items to a blocked handler, unasked. The alternative is to move them, which leaves a shorter
+  list, but lets the handler be chosen or offered while the catalog still has its old name.
 
 ## Rules that must always hold
-1. A handler that I blocked is never chosen for me, and never offered to me.
+1. A handler that I blocked is never chosen for me, and never offered to me, even if it's renamed.
 2. Each item that I select goes to exactly one handler, or I'm told that nothing can take it.
 3. An item only goes to a handler that registered for that action on that kind of item.
 4. Once I've set a default, it's used, and I'm asked again only if it's unavailable or there's a
@@ -19,6 +19,8 @@
    kind has my pick or just what it had before, never a third handler.
 8. A broad answer changes no block, and no default for another action or for a kind outside the
    covering kind.
+9. A rename never adds or removes a default, and changes none that names another handler.
+10. Doing the same rename twice in a row is the same as doing it once.
 
 ## Other rules
 - Names are compared exactly. A host that uses MIME types should lower their case and drop their
@@ -45,8 +47,9 @@
   kinds inherit it at once, even in the same selection.
 - A handler has been seen for an action on a kind if it was on offer at a choice for that kind, for
   a broader one, or for one that was then inheriting its default from either. That's never
-  forgotten. So with a default for `"*"`, a newcomer that's shown for a PNG is never announced for
-  text, even if text has its own default. If PNG and GIF each have their own, it's announced for both.
+  forgotten, though a rename moves it to the new name. So with a default for `"*"`, a newcomer that's
+  shown for a PNG is never announced for text, even if text has its own default. If PNG and GIF each
+  have their own, it's announced for both.
 - A one-off answer is a choice, so its options count as seen. A question that's closed without an
   answer isn't, so it comes back.
 - A handler that was installed all along, but wasn't on offer, hasn't been seen. So a default that's
@@ -67,6 +70,8 @@
 - The pick becomes the covering kind's default, and the question's other kinds *give way*. With
   `:replace`, so do those of the narrower defaults, unless the pick is blocked for them. All other
   defaults stay.
+- `:replace` goes by the narrower defaults at the moment of the answer, so it can replace one that was
+  set in another window while the dialog was open.
 - Every kind then has the handler that it would have if each kind that gives way were set to the pick.
 - A kind that gives way is left with no default of its own, with one exception. Suppose that they all
   had none. If one of them, or a kind that would have inherited from it, would then get another
@@ -75,3 +80,18 @@
   covering kind too, but that doesn't extend to a kind whose default the covering kind was inheriting.
 - The selection carries on as after `:always`. Items that were already answered for keep their picks,
   even if their defaults have just been replaced.
+
+## Renames
+- Each default that named the old name now names the new one, for every action and kind. It's the
+  same handler, so that doesn't count as replacing a default under rule 5.
+- Wherever the old name had been seen, the new one has been seen instead. If the old name is
+  registered again, it's an unseen rival, except where it's still blocked.
+- The new name keeps its own defaults and blocks, and stays seen where it was.
+- Each block on the old name is copied to the new one, for the same action and kind. Like any block,
+  the copy beats a default, even one that the new name already had. The two are lifted separately, and
+  repeating the rename brings back a copy that was lifted while the original stayed.
+- Renaming a handler to its own name changes nothing. Nor does renaming one that the preferences never
+  mention.
+- A rename doesn't touch the catalog, which the host may update before or after.
+- A question that's already open keeps the old name, in its options and its earlier picks. So
+  answering it counts the old name as seen again, and not the new one.
