@@ -1,64 +1,7 @@
 import json
-import opener {
-  Block, Catalog, Decision, Handler, Kind, Narrower, NotCovering, Preferences, Question,
-}
+import opener { Block, Kind, Narrower, NotCovering, Preferences }
 import ./desk { question_in }
-
-// Someone who only ever views things.
-data Viewer { catalog: Catalog = Catalog.new(), preferences: Preferences = Preferences.new() }
-
-fn Viewer.new() -> Viewer {
-  var viewer = Viewer {}
-  for kind in [Kind("png"), "gif", "jpeg"] { viewer.declare(kind, ["image"]) }
-  viewer.register("Gallery", "image")
-  viewer.register("Paint", "image")
-  viewer
-}
-
-fn Viewer.declare(edit self, kind: Kind, parents: [Kind]) {
-  for parent in parents { @catalog.add_parent(kind, parent) }
-}
-
-fn Viewer.register(edit self, handler: Handler, kind: Kind) {
-  @catalog.register(handler, "view", kind)
-}
-
-fn Viewer.set(edit self, kind: Kind, handler: Handler) {
-  opener.set_default(@catalog, edit @preferences, "view", kind, handler)
-}
-
-fn Viewer.open(self, selection: [Kind]) -> Decision {
-  opener.resolve(@catalog, @preferences, "view", selection)
-}
-
-fn Viewer.menu(self, selection: [Kind]) -> Question {
-  question_in(opener.offer(@catalog, @preferences, "view", selection))
-}
-
-fn Viewer.answer(
-  edit self,
-  question: Question,
-  handler: Handler,
-  covering: Kind,
-  narrower: Narrower,
-) -> ignorable Decision {
-  opener.answer_broadly(@catalog, edit @preferences, question, handler, covering, narrower)
-}
-
-fn Viewer.covering_kinds(self, question: Question, handler: Handler) -> List<Kind> {
-  opener.covering_kinds(@catalog, @preferences, question, handler)
-}
-
-fn Viewer.defaults_under(self, question: Question, kind: Kind) -> Text {
-  opener.narrower_defaults(@catalog, @preferences, question, kind)
-    .map(narrower => "{narrower.kind}: {narrower.handler}")
-    .join(", ")
-}
-
-// All that are stored.
-fn Viewer.defaults(self) -> Text {
-  @preferences.defaults.map((purpose, handler) => "{purpose.kind}: {handler}").sorted().join(", ")
-}
+import ./viewer { Viewer }
 
 test "one answer settles all images, and so does one more when a viewer is installed" {
   var viewer = Viewer.new()

@@ -1,0 +1,59 @@
+// A shorthand for tests that follow one person through several steps.
+import opener { Catalog, Decision, Handler, Kind, Narrower, Preferences, Question }
+import ./desk { question_in }
+
+// Someone who only ever views things.
+pub data Viewer { catalog: Catalog = Catalog.new(), preferences: Preferences = Preferences.new() }
+
+pub fn Viewer.new() -> Viewer {
+  var viewer = Viewer {}
+  for kind in [Kind("png"), "gif", "jpeg"] { viewer.declare(kind, ["image"]) }
+  viewer.register("Gallery", "image")
+  viewer.register("Paint", "image")
+  viewer
+}
+
+pub fn Viewer.declare(edit self, kind: Kind, parents: [Kind]) {
+  for parent in parents { @catalog.add_parent(kind, parent) }
+}
+
+pub fn Viewer.register(edit self, handler: Handler, kind: Kind) {
+  @catalog.register(handler, "view", kind)
+}
+
+pub fn Viewer.set(edit self, kind: Kind, handler: Handler) {
+  opener.set_default(@catalog, edit @preferences, "view", kind, handler)
+}
+
+pub fn Viewer.open(self, selection: [Kind]) -> Decision {
+  opener.resolve(@catalog, @preferences, "view", selection)
+}
+
+pub fn Viewer.menu(self, selection: [Kind]) -> Question {
+  question_in(opener.offer(@catalog, @preferences, "view", selection))
+}
+
+pub fn Viewer.answer(
+  edit self,
+  question: Question,
+  handler: Handler,
+  covering: Kind,
+  narrower: Narrower,
+) -> ignorable Decision {
+  opener.answer_broadly(@catalog, edit @preferences, question, handler, covering, narrower)
+}
+
+pub fn Viewer.covering_kinds(self, question: Question, handler: Handler) -> List<Kind> {
+  opener.covering_kinds(@catalog, @preferences, question, handler)
+}
+
+pub fn Viewer.defaults_under(self, question: Question, kind: Kind) -> Text {
+  opener.narrower_defaults(@catalog, @preferences, question, kind)
+    .map(narrower => "{narrower.kind}: {narrower.handler}")
+    .join(", ")
+}
+
+// All that are stored.
+pub fn Viewer.defaults(self) -> Text {
+  @preferences.defaults.map((purpose, handler) => "{purpose.kind}: {handler}").sorted().join(", ")
+}
