@@ -62,6 +62,7 @@ as in `Kind(text)`. Every kind falls under `any_kind`, which is `"*"`.
 | `set_default(catalog, edit preferences, action, kind, handler)` | Sets a default for a kind and all under it. Fails if the handler can't take that kind, or is blocked. |
 | `preferences.clear_default(action, kind)` | Forgets one. `preferences.defaults` lists them. |
 | `preferences.block(block)`, `unblock(block)` | Takes a `Block { handler }`, which an `action` or a `kind` can narrow. `preferences.blocks` lists them. |
+| `preferences.rename_handler(old_name, new_name)` | Follows a handler to its new name. Defaults and what has been seen move to it, and blocks are copied, so both names have them. Update the catalog yourself, before or after. |
 
 A `Question` has its `options`, best first, the `items` and `kinds` that an answer will settle, its
 `action` and its `reason`. If the person closes the dialog, just drop it.

@@ -79,6 +79,24 @@ pub fn Preferences.clear_default(edit self, action: Action, kind: Kind) -> ignor
   @defaults.swap_remove(Purpose { action, kind })
 }
 
+// Follows a handler to its new name, which takes the old one's place in the defaults and in what
+// has been seen. Its blocks then cover both names, since the catalog may still have the old one.
+pub fn Preferences.rename_handler(edit self, old_name: Handler, new_name: Handler) {
+  if old_name == new_name { return }
+
+  for _, edit handler in @defaults {
+    if handler == old_name { handler = new_name }
+  }
+
+  for _, edit handlers in @seen {
+    if handlers.swap_remove(old_name) { handlers.add(new_name) }
+  }
+
+  for block in @blocks.filter(block => block.handler == old_name) {
+    @block(Block { ..block, handler: new_name })
+  }
+}
+
 // Returns the default of the nearest kind that has one, whether or not it's available.
 internal fn Preferences.default_for(self, action: Action, lineage: [Kind]) -> Handler? {
   claim result == @nearest_default(action, lineage)
