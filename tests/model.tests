@@ -159,6 +159,22 @@ fn Model.answer_broadly(edit self, question: Question, choice: Fact, narrower: o
   }
 }
 
+fn renamed(facts: [Fact], old_name: Handler, new_name: Handler) -> List<Fact> {
+  facts.map(fact => if fact.handler == old_name {
+    Fact { ..fact, handler: new_name }
+  } else {
+    fact
+  })
+}
+
+fn Model.rename(edit self, old_name: Handler, new_name: Handler) {
+  @defaults = renamed(@defaults, old_name, new_name)
+  @shown = renamed(@shown, old_name, new_name)
+  for block in copy @blocks {
+    if block.handler == old_name { @blocks.push(Block { ..block, handler: new_name }) }
+  }
+}
+
 // One selection on its way through its questions.
 data Errand { action: Action, selection: List<Kind>, is_menu: Bool, picks: Map<Kind, Handler> }
 
@@ -375,6 +391,16 @@ fn World.set_default(edit self, fact: Fact) {
   @model.defaults.insert(0, fact)
 }
 
+fn World.rename(edit self, old_name: Handler, new_name: Handler) {
+  @preferences.rename_handler(old_name, new_name)
+  @model.rename(old_name, new_name)
+  @expect_saved()
+
+  once = json.encode(@preferences)
+  @preferences.rename_handler(old_name, new_name)
+  expect json.encode(@preferences) == once
+}
+
 fn World.add_parent(edit self, kind: Kind, parent: Kind) {
   is_cycle = @model.lineages[parent].has(kind)
   @catalog.add_parent(kind, parent) catch cycle {
@@ -391,7 +417,7 @@ fn World.step(edit self) {
   handler = @random_handler()
   action = actions[@rng.below(actions.size)]
   kind = @random_kind()
-  match @rng.below(30) {
+  match @rng.below(31) {
     0..=3 => {
       priority = @rng.below(3)
       @catalog.register(handler, action, kind, priority)
@@ -423,6 +449,7 @@ fn World.step(edit self) {
       @follow(errand, opener.refresh(@catalog, @preferences, question))
     }
     21..=23 => @answer_broadly(handler, kind)
+    24 => @rename(handler, @random_handler())
     else => @answer(handler)
   }
 }
