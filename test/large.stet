@@ -60,7 +60,23 @@ fn main() {
   }
 
   Console.print("one item: {(Clock.monotonic() - single) / 1000}")
+  rename_handlers(preferences)
   replace_defaults(catalog, edit preferences, selection)
+}
+
+// Every handler gets a new name, in a copy of the preferences.
+fn rename_handlers(take preferences: Preferences) {
+  started = Clock.monotonic()
+  for number in 0..handler_count {
+    preferences.rename_handler(handler_at(number), handler_at(handler_count + number))
+  }
+
+  Console.print("a rename: {(Clock.monotonic() - started) / handler_count}")
+  if preferences.blocks.size != 2000 { panic("each block should have been copied once") }
+  for kind in 0..kind_count {
+    handler = preferences.defaults[opener.Purpose { action: "view", kind: kind_at(kind) }]
+    if handler != handler_at(handler_count + kind % families) { panic("a default was left behind") }
+  }
 }
 
 // One answer about every kind leaves a single default, in place of one for each.
