@@ -82,6 +82,30 @@ pub fn Preferences.clear_default(edit self, action: Action, kind: Kind) -> ignor
 // Follows a handler to its new name, which takes the old one's place in the defaults and in what
 // has been seen. Its blocks then cover both names, since the catalog may still have the old one.
 pub fn Preferences.rename_handler(edit self, old_name: Handler, new_name: Handler) {
+  claim every purpose: Purpose {
+    before = (old @defaults).get(purpose)
+    @defaults.get(purpose) == if before == old_name { some(new_name) } else { before }
+  }
+
+  claim every handler: Handler, purpose: Purpose {
+    is_moved = handler == new_name and (old self).was_offered(old_name, purpose)
+    is_kept = handler != old_name and (old self).was_offered(handler, purpose)
+    @was_offered(handler, purpose) == (is_moved or is_kept)
+  }
+
+  claim every block: Block {
+    is_copy = block.handler == new_name and (old @blocks).has(Block { ..block, handler: old_name })
+    @blocks.has(block) == (is_copy or (old @blocks).has(block))
+  }
+
+  claim every handler: Handler, action: Action, lineage: [Kind] {
+    is_copy = handler == new_name and (old self).is_blocked(old_name, action, lineage)
+    @is_blocked(handler, action, lineage)
+      == (is_copy or (old self).is_blocked(handler, action, lineage))
+  }
+
+  claim if (old self).is_renamed(old_name, new_name) { identical(self, old self) }
+
   if old_name == new_name { return }
 
   for _, edit handler in @defaults {
@@ -89,11 +113,32 @@ pub fn Preferences.rename_handler(edit self, old_name: Handler, new_name: Handle
   }
 
   for _, edit handlers in @seen {
+    invariant every handler: Handler, purpose: Purpose {
+      is_moved = handler == new_name and (old self).was_offered(old_name, purpose)
+      was_seen = (old self).was_offered(handler, purpose)
+      @was_offered(handler, purpose)
+        == if _rest.has(purpose) {
+          was_seen
+        } else {
+          is_moved or (was_seen and handler != old_name)
+        }
+    }
+
     if handlers.swap_remove(old_name) { handlers.add(new_name) }
   }
 
   for block in @blocks.filter(block => block.handler == old_name) {
     @block(Block { ..block, handler: new_name })
+  }
+
+  prove every block in old @blocks {
+    @blocks.has(block)
+      and (block.handler != old_name or @blocks.has(Block { ..block, handler: new_name }))
+  }
+
+  prove every block in @blocks {
+    (old @blocks).has(block)
+      or (block.handler == new_name and (old @blocks).has(Block { ..block, handler: old_name }))
   }
 }
 
@@ -191,4 +236,14 @@ pub spec fn Preferences.is_familiar(
   lineage: [Kind],
 ) -> Bool {
   any kind in lineage { @was_offered(handler, Purpose { action, kind }) }
+}
+
+// Whether a rename has nothing left to do.
+pub spec fn Preferences.is_renamed(self, old_name: Handler, new_name: Handler) -> Bool {
+  if old_name == new_name { return true }
+  (every _, handler in @defaults { handler != old_name })
+    and (every _, handlers in @seen { not handlers.has(old_name) })
+    and every block in @blocks {
+      if block.handler == old_name { @blocks.has(Block { ..block, handler: new_name }) }
+    }
 }

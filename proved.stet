@@ -696,3 +696,130 @@ pub fn broad_answer_forgets_nothing_else(
 
   _ = answer_broadly(catalog, edit preferences, question, handler, covering, narrower)
 }
+
+// A rename adds no default and removes none, and only changes those that had the old name.
+pub fn rename_loses_no_default(
+  edit preferences: Preferences,
+  old_name: Handler,
+  new_name: Handler,
+) {
+  claim every purpose: Purpose {
+    before = (old preferences.defaults).get(purpose)
+    preferences.defaults.has(purpose) == (before is not none)
+      and (before == old_name or preferences.defaults.get(purpose) == before)
+  }
+
+  preferences.rename_handler(old_name, new_name)
+}
+
+pub fn second_rename_changes_nothing(
+  edit preferences: Preferences,
+  old_name: Handler,
+  new_name: Handler,
+) -> ProofOnly<Bool> {
+  claim result
+
+  preferences.rename_handler(old_name, new_name)
+  spec once = preferences
+  preferences.rename_handler(old_name, new_name)
+  proof_only(identical(preferences, once))
+}
+
+pub fn needless_rename_changes_nothing(
+  edit preferences: Preferences,
+  old_name: Handler,
+  new_name: Handler,
+) {
+  spec is_mentioned = (any block in old preferences.blocks { block.handler == old_name })
+    or any purpose: Purpose {
+      (old preferences.defaults).get(purpose) == old_name
+        or (old preferences).was_offered(old_name, purpose)
+    }
+
+  claim if old_name == new_name or not is_mentioned { identical(preferences, old preferences) }
+
+  preferences.rename_handler(old_name, new_name)
+}
+
+// A handler doesn't get past a block by being renamed, under either name, whether or not the
+// catalog has been updated.
+pub fn rename_escapes_no_block(
+  catalog: Catalog,
+  edit preferences: Preferences,
+  old_name: Handler,
+  new_name: Handler,
+  request: Request,
+  item: Size,
+) -> Decision {
+  require item < request.selection.size
+  spec lineage = catalog.lineage(request.selection[item])
+
+  claim if (old preferences).is_blocked(old_name, request.action, lineage) {
+    not gives_or_offers(result, item, old_name) and not gives_or_offers(result, item, new_name)
+  }
+
+  preferences.rename_handler(old_name, new_name)
+  prove if (old preferences).is_blocked(old_name, request.action, lineage) {
+    preferences.is_blocked(old_name, request.action, lineage)
+      and preferences.is_blocked(new_name, request.action, lineage)
+  }
+
+  decide(catalog, preferences, request)
+}
+
+// If a kind went to its default unasked, it still does after an update to a name that's new to the
+// catalog and isn't blocked.
+pub fn update_raises_no_question(
+  catalog: Catalog,
+  updated: Catalog,
+  edit preferences: Preferences,
+  old_name: Handler,
+  new_name: Handler,
+  purpose: Purpose,
+  current: Handler,
+) -> Decision {
+  spec lineage = updated.lineage(purpose.kind)
+  spec before = situation(catalog, old preferences, purpose.action, lineage)
+  spec is_update = every handler: Handler, other: Purpose {
+    not catalog.is_registered(new_name, other)
+      and updated.is_registered(handler, other)
+        == (handler != old_name
+          and catalog.is_registered(if handler == new_name { old_name } else { handler }, other))
+  }
+
+  spec is_settled = (old preferences).nearest_default(purpose.action, lineage) == current
+    and before.may_assign(current, none, false)
+    and not (old preferences).is_blocked(new_name, purpose.action, lineage)
+  spec expected = if current == old_name { new_name } else { current }
+
+  claim if is_update and is_settled { gives(result, 0, expected) }
+
+  preferences.rename_handler(old_name, new_name)
+  spec now = situation(updated, preferences, purpose.action, lineage)
+  prove if is_settled {
+    preferences.nearest_default(purpose.action, lineage) == expected
+  }
+
+  prove if is_update and is_settled {
+    every handler: Handler {
+      now.is_usable(handler)
+        == (handler != old_name
+          and before.is_usable(if handler == new_name { old_name } else { handler }))
+    }
+  }
+
+  // Without this, the next step takes a much longer search.
+  prove if is_update and is_settled { current != new_name and expected != old_name }
+  prove if is_update and is_settled {
+    now.is_usable(expected) and every handler: Handler { not now.is_new_rival(handler) }
+  }
+
+  selection: List<Kind> = [purpose.kind]
+  decision = resolve(updated, preferences, purpose.action, selection)
+  prove if decision is :ask(next) { next.items[0] == 0 and next.items.has(0) }
+  prove if decision is :ask(next) and next.reason is :new_rivals(_, rivals) {
+    rivals.has(rivals[0])
+  }
+
+  decision
+}
