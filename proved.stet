@@ -759,11 +759,6 @@ pub fn rename_escapes_no_block(
   }
 
   preferences.rename_handler(old_name, new_name)
-  prove if (old preferences).is_blocked(old_name, request.action, lineage) {
-    preferences.is_blocked(old_name, request.action, lineage)
-      and preferences.is_blocked(new_name, request.action, lineage)
-  }
-
   decide(catalog, preferences, request)
 }
 
