@@ -137,6 +137,17 @@ defines the table above.
   Resolving an item of that kind then gives it to the handler, with no question.
 - `clear_default`, `block` and `unblock` each change the one default or block, and nothing else.
 
+**Renames**
+- Each default that had the old name has the new one. No other changes, and none is added or removed.
+- The new name has been seen just where either name had, and the old name nowhere. Nothing changes
+  for other handlers.
+- No block is lost, and the only new ones are the old name's, copied to the new name. So an item that
+  one covered isn't given or offered to either name, whether or not the catalog has been updated.
+- Doing a rename twice in a row is the same as doing it once. Renaming a handler to its own name
+  changes nothing, and nor does renaming one that the preferences never mention.
+- Say that a handler's registrations pass to a name that had none and isn't blocked, and it's renamed.
+  An item that went to its default unasked still does when it's resolved alone.
+
 **The catalog**
 - A kind's lineage has itself, `any_kind`, whatever a chain of declared parents leads to, and nothing
   more. The kind is first, and each one comes before its declared parents.
@@ -155,12 +166,15 @@ defines the table above.
 - That no call panics. Indexes and lookups that aren't proved safe are checked at run time.
 
 Long random sessions are compared with a plain model, down to the order of each lineage, question and
-split. They keep several questions open while handlers, blocks, defaults and the hierarchy change.
-test/large.stet uses 5,000 kinds, 2,000 handlers and 1,000 blocks. With those, one item took about
-0.1 ms, and a million took about 0.5 s for each call, or 1 s for a broad answer about them all.
+split. They keep several questions open while handlers, their names, blocks, defaults and the
+hierarchy change. test/large.stet uses 5,000 kinds, 2,000 handlers and 1,000 blocks. With those, one
+item took about 0.1 ms, and a million took about 0.5 s for each call, or 1 s for a broad answer about
+them all. A rename took 0.2 ms.
 
 Some costs are products. An answer saves each option for each of its kinds, so one about 5,000 kinds
 with 2,000 options adds about 145 MB of JSON. A call reads every block for each kind that's selected,
 `unregister` visits every registered kind, and `add_parent` visits every ancestor of the parent.
 A broad answer works out the lineage of every declared kind. Replacing a million defaults took about
 2 s, and 4,000 in a single chain of parents took 9 s.
+Renaming a handler with a million defaults took 0.1 s. A rename reads every block for each one that it
+copies, so 5,000 on one handler took 0.1 s, and 50,000 took 15 s.
