@@ -139,14 +139,14 @@ defines the table above.
 
 **Renames**
 - Each default that had the old name has the new one. No other changes, and none is added or removed.
-- The new name has been seen just where either name had, and the old name nowhere. Nothing changes
-  for other handlers.
+- The new name has been seen just where either name had, and the old name, if it differs, nowhere.
+  What's been seen of other handlers doesn't change.
 - No block is lost, and the only new ones are the old name's, copied to the new name. So an item that
   one covered isn't given or offered to either name, whether or not the catalog has been updated.
 - Doing a rename twice in a row is the same as doing it once. Renaming a handler to its own name
   changes nothing, and nor does renaming one that the preferences never mention.
 - Say that a handler's registrations pass to a name that had none and isn't blocked, and it's renamed.
-  An item that went to its default unasked still does when it's resolved alone.
+  If nothing else changes, an item that went to its default unasked still does when it's resolved alone.
 
 **The catalog**
 - A kind's lineage has itself, `any_kind`, whatever a chain of declared parents leads to, and nothing
