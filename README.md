@@ -89,10 +89,15 @@ These hold for any catalog, preferences and selection, of calls that return. Mos
 proved.stet, and the rest in broad.stet and on the methods of `Catalog` and `Preferences`. rules.stet
 defines the table above.
 
+An item's *default* is that of the nearest kind in its lineage that has one, at the moment of the
+decision. So setting a default for one of its broader kinds, or adding a parent, can move an item to
+another handler with no question, even partway through a selection. A handler has been *seen* for a
+kind if it's recorded as seen for that kind or any that it falls under.
+
 **Decisions**
-- A handler is never chosen or offered for an item that a block covers, or unless it registered for
-  that action on the item's kind or one that it falls under. That holds too if the block came, or the
-  catalog changed, while a question was open.
+- A handler is only chosen or offered for an item if it isn't blocked for it, and it registered for
+  that action on the item's kind or one that it falls under. An open question still lists a handler
+  that has since been blocked or removed, but answering with it is refused, and `refresh` drops it.
 - A split has each item exactly once, and an item is only unhandled if no unblocked handler can take it.
 - `resolve` never gives an item with a default to another handler. It asks about that item only if
   the default is unavailable or has a rival that hasn't been seen, and doesn't use it while it has one.
@@ -104,31 +109,35 @@ defines the table above.
 - `offer` asks a question whenever any of the items can be handled.
 
 **Answers**
-- An ordinary answer is accepted just if its handler was offered and can still take the question's
-  kinds. So if nothing has changed, any option is. A refused answer of either sort changes nothing.
+- An ordinary answer (`:once` or `:always`) is accepted just if its handler was offered and can still
+  take the question's kinds, unblocked. So if nothing has changed, any option is accepted.
+- A refused answer, ordinary or broad, changes nothing.
 - The question's items go to the handler that was picked. If other questions come first, the pick is
   kept through each answer and `refresh`, and those items aren't asked about again unless their
   handler can no longer take them.
-- While nothing else changes, no item is asked about twice. Every question has an item, so answering
-  comes to an end.
-- `:once` leaves the defaults alone, `:always` changes just those of the question's kinds, and
-  neither touches a block.
+- While one selection is being answered and nothing else changes, no item is asked about twice. Every
+  question has an item, so answering comes to an end.
+- `:once` leaves the defaults alone. `:always` stores the pick for the question's kinds, and changes no
+  other stored default. Neither touches a block.
 - An ordinary answer records exactly its options as seen, for its action alone, on the question's
   kinds and those whose defaults they were inheriting. So an option isn't then a new rival for the
-  question's kinds. No rival is hidden for another action, or for a kind that falls under neither one
-  of them nor a broader kind of theirs that has a default. A default for `any_kind` leaves no such kind.
+  question's kinds.
+- That can also stop an option from being announced for other kinds, but only under one of the
+  question's kinds, or under a broader kind of theirs that has a default. With a default for
+  `any_kind`, that can be any kind at all.
 
 **Broad answers**
-- The two lists have just the covering kinds and the narrower defaults, as NOTES.md defines them. A
-  broad answer is accepted just if its kind is a covering kind.
+- `covering_kinds` and `narrower_defaults` list just the kinds and defaults that NOTES.md defines. A
+  broad answer is accepted just if `covering_kinds` would list its kind at that moment.
 - Afterwards the question's kinds have the pick as their default. Every other kind has the pick or
   what it had before, and never a third handler.
 - No block changes. Nor does any default, stored or inherited, for another action or for a kind
   outside the covering kind.
-- The pick is stored for the covering kind. Any other stored default changes only if its kind gives
-  way: it's one of the question's, or the answer was `:replace` and the pick isn't blocked for it.
-- Every kind has the handler that it would have if each kind that gives way were set to the pick. Such
-  a kind has its own default just where the exception in NOTES.md applies.
+- The pick is stored for the covering kind. Any other stored default changes only if its kind *gives
+  way*. The question's kinds do, and with `:replace`, so do those of the narrower defaults, unless the
+  pick is blocked for them. `:keep` only keeps stored defaults, so an inherited one may still change.
+- Every kind has the default that it would have if each kind that gives way were set to the pick. A
+  kind that gives way is left with no stored default, apart from the exception in NOTES.md.
 - It records as seen what an ordinary answer would, and the options for the covering kind, and no more.
 
 **Settings**
@@ -141,12 +150,13 @@ defines the table above.
 - Each default that had the old name has the new one. No other changes, and none is added or removed.
 - The new name has been seen just where either name had, and the old name, if it differs, nowhere.
   What's been seen of other handlers doesn't change.
-- No block is lost, and the only new ones are the old name's, copied to the new name. So an item that
-  one covered isn't given or offered to either name, whether or not the catalog has been updated.
+- No block is lost, and the only new ones are the old name's, copied to the new name. So where the old
+  name was blocked, neither name is chosen or offered, whether or not the catalog has been updated.
 - Doing a rename twice in a row is the same as doing it once. Renaming a handler to its own name
   changes nothing, and nor does renaming one that the preferences never mention.
-- Say that a handler's registrations pass to a name that had none and isn't blocked, and it's renamed.
-  If nothing else changes, an item that went to its default unasked still does when it's resolved alone.
+- An item that went to its default unasked still does after an update, which moves a handler's
+  registrations to a new name, renames it and changes nothing else. That's proved for an item that's
+  resolved alone, and a new name that had no registrations and wasn't blocked for it.
 
 **The catalog**
 - A kind's lineage has itself, `any_kind`, whatever a chain of declared parents leads to, and nothing
@@ -157,11 +167,11 @@ defines the table above.
   changes the hierarchy, and `add_parent` changes no registration.
 
 ## What's only tested
-- The rest of a lineage's order, such as which of two parents is nearer. The proofs about defaults
-  take the first one in the lineage, whatever its order.
+- The rest of a lineage's order, such as which of two parents is nearer, and that `any_kind` is last.
+  The proofs about defaults take the first one in the lineage, whatever its order.
 - Priorities, the ranking of options, and the order of a split's handlers and items.
 - Which kinds share a question, which question comes first, and which handlers a menu leaves out.
-- The order of covering kinds and of narrower defaults, and which refusal a broad answer gets.
+- The order of covering kinds and of narrower defaults, and which reason is given for a refusal.
 - That saved preferences read back.
 - That no call panics. Indexes and lookups that aren't proved safe are checked at run time.
 
