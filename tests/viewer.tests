@@ -1,5 +1,5 @@
 // A shorthand for tests that follow one person through several steps.
-import opener { Catalog, Decision, Handler, Kind, Narrower, Preferences, Question }
+import opener { Catalog, Decision, Handler, Kind, Narrower, Preferences, Question, Scope }
 import ./desk { question_in }
 
 // Someone who only ever views things.
@@ -31,6 +31,15 @@ pub fn Viewer.open(self, selection: [Kind]) -> Decision {
 
 pub fn Viewer.menu(self, selection: [Kind]) -> Question {
   question_in(opener.offer(@catalog, @preferences, "view", selection))
+}
+
+pub fn Viewer.choose(
+  edit self,
+  question: Question,
+  handler: Handler,
+  scope: Scope,
+) -> ignorable Decision {
+  opener.answer(@catalog, edit @preferences, question, handler, scope)
 }
 
 pub fn Viewer.answer(
