@@ -475,6 +475,33 @@ pub fn answer_hides_no_other_rival(
   _ = answer(catalog, edit preferences, question, reply.0, reply.1)
 }
 
+// Picking a handler just once never hides it from a kind that has no default, whether or not that
+// kind was asked about. If none of the question's kinds has one, it's hidden from no kind at all.
+pub fn one_off_pick_is_not_hidden(
+  catalog: Catalog,
+  edit preferences: Preferences,
+  question: Question,
+  pick: Handler,
+  purpose: Purpose,
+) {
+  spec lineage = catalog.lineage(purpose.kind)
+  spec had_no_default = (old preferences).nearest_default(purpose.action, lineage) is none
+  spec none_had_a_default = every asked in question.kinds {
+    (old preferences).nearest_default(question.action, catalog.lineage(asked)) is none
+  }
+
+  claim if had_no_default {
+    preferences.is_familiar(pick, purpose.action, lineage)
+      == (old preferences).is_familiar(pick, purpose.action, lineage)
+  }
+
+  claim if none_had_a_default {
+    preferences.was_offered(pick, purpose) == (old preferences).was_offered(pick, purpose)
+  }
+
+  _ = answer(catalog, edit preferences, question, pick, :once)
+}
+
 // Once a handler has been on offer for a kind, it's never a new rival for it, whatever is
 // installed.
 pub fn answered_rivals_are_not_new(

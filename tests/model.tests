@@ -317,7 +317,11 @@ fn World.answer(edit self, handler: Handler) {
 
   expect is_fine
   var next = errand
-  for kind in question.kinds { @model.show(question.options, action, kind) }
+  for kind in question.kinds {
+    is_pick_seen = scope == :always or @model.nearest(@model.defaults, action, kind).size > 0
+    @model.show(question.options.filter(option => is_pick_seen or option != handler), action, kind)
+  }
+
   for kind in question.kinds {
     next.picks[kind] = handler
     if scope == :always { @model.defaults.insert(0, Fact { handler, action, kind }) }
