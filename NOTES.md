@@ -21,6 +21,8 @@
    covering kind.
 9. A rename never adds or removes a default, and changes none that names another handler.
 10. Doing the same rename twice in a row is the same as doing it once.
+11. Picking a handler just once, for a kind with no default, never stops me from being asked about
+    that handler later.
 
 ## Other rules
 - Names are compared exactly. A host that uses MIME types should lower their case and drop their
@@ -50,8 +52,10 @@
   forgotten, though a rename moves it to the new name. So with a default for `"*"`, a newcomer that's
   shown for a PNG is never announced for text, even if text has its own default. If PNG and GIF each
   have their own, it's announced for both.
-- A one-off answer is a choice, so its options count as seen. A question that's closed without an
-  answer isn't, so it comes back.
+- A one-off answer is a choice, so its options count as seen. The exception is the pick, for each of
+  the question's kinds that has no default, own or inherited, at the moment of the answer. A default
+  that's unavailable is still a default.
+- A question that's closed without an answer isn't a choice, so it comes back.
 - A handler that was installed all along, but wasn't on offer, hasn't been seen. So a default that's
   set from a menu of mixed items, or for a broad kind, may be questioned on its first use.
 - `set_default` counts as a choice among all the handlers that could then take that kind.
@@ -76,7 +80,7 @@
 - A kind that gives way is left with no default of its own, with one exception. Suppose that they all
   had none. If one of them, or a kind that would have inherited from it, would then get another
   handler, that one has the pick as its own default.
-- The options count as seen as for any answer, going by the defaults before it. They count for the
+- The options count as seen as for `:always`, going by the defaults before it. They count for the
   covering kind too, but that doesn't extend to a kind whose default the covering kind was inheriting.
 - The selection carries on as after `:always`. Items that were already answered for keep their picks,
   even if their defaults have just been replaced.

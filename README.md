@@ -84,6 +84,12 @@ For each kind of item, counting only handlers that are registered for it and are
 NOTES.md has the finer rules, such as how options are ranked, and which defaults give way to a broad
 answer.
 
+## Limits
+- Whatever has been seen stays seen. Picking a handler just once, for a kind with no default, doesn't
+  count as seeing it, but doesn't undo that either. So if it was an option at another choice for that
+  kind, or is recorded as seen in preferences that an earlier version saved, a later default beats it
+  unasked.
+
 ## What's proved
 These hold for any catalog, preferences and selection, of calls that return. Most are stated in
 proved.stet, and the rest in broad.stet and on the methods of `Catalog` and `Preferences`. rules.stet
@@ -120,9 +126,13 @@ kind if it's recorded as seen for that kind or any that it falls under.
 - `:once` leaves the defaults alone. `:always` stores the pick for the question's kinds, and changes no
   other stored default. Neither touches a block.
 - An ordinary answer records exactly its options as seen, for its action alone, on the question's
-  kinds and those whose defaults they were inheriting. So an option isn't then a new rival for the
-  question's kinds.
-- That can also stop an option from being announced for other kinds, but only under one of the
+  kinds and those whose defaults they were inheriting. The one exception is a `:once` pick, which
+  isn't recorded for a kind that has no default. Apart from that, an option isn't then a new rival
+  for the question's kinds.
+- Picking a handler just once doesn't make it seen for any kind that has no default at that moment,
+  whether or not that kind was asked about. If none of the question's kinds has a default, the pick
+  isn't recorded anywhere.
+- An answer can also stop an option from being announced for other kinds, but only under one of the
   question's kinds, or under a broader kind of theirs that has a default. With a default for
   `any_kind`, that can be any kind at all.
 
@@ -138,11 +148,11 @@ kind if it's recorded as seen for that kind or any that it falls under.
   pick is blocked for them. `:keep` only keeps stored defaults, so an inherited one may still change.
 - Every kind has the default that it would have if each kind that gives way were set to the pick. A
   kind that gives way is left with no stored default, apart from the exception in NOTES.md.
-- It records as seen what an ordinary answer would, and the options for the covering kind, and no more.
+- It records as seen what `:always` would, and the options for the covering kind, and no more.
 
 **Settings**
 - `set_default` is accepted just if the handler can take the kind and isn't blocked. It changes that
-  one default, and records as seen what an answer among all of the kind's unblocked handlers would.
+  one default, and records as seen what `:always` would, among all of the kind's unblocked handlers.
   Resolving an item of that kind then gives it to the handler, with no question.
 - `clear_default`, `block` and `unblock` each change the one default or block, and nothing else.
 

@@ -74,8 +74,12 @@ pub fn remember_answer(
 
   claim if succeeds {
     every option: Handler, purpose: Purpose {
+      is_one_off = scope == :once and option == handler
       is_shown = question.options.has(option) and any kind in question.kinds {
-        (old preferences).choice_covers(question.action, kind, catalog.lineage(kind), purpose)
+        lineage = catalog.lineage(kind)
+        (old preferences).choice_covers(question.action, kind, lineage, purpose)
+          and not (is_one_off
+            and (old preferences).default_source(question.action, lineage) is none)
       }
 
       preferences.was_offered(option, purpose)
@@ -84,7 +88,7 @@ pub fn remember_answer(
   }
 
   if refusal_for(catalog, preferences, question, handler) is some(refusal) { fail refusal }
-  record_options(catalog, edit preferences, question)
+  record_options(catalog, edit preferences, question, if scope == :once { handler } else { none })
   if scope == :always {
     for kind in question.kinds { preferences.set_default(question.action, kind, handler) }
   }
@@ -92,20 +96,33 @@ pub fn remember_answer(
 
 // Only what was shown counts as seen, and not a handler that has registered since. This goes by the
 // defaults before an answer, so call it before changing them.
-pub fn record_options(catalog: Catalog, edit preferences: Preferences, question: Question) {
+pub fn record_options(
+  catalog: Catalog,
+  edit preferences: Preferences,
+  question: Question,
+  one_off_pick: Handler? = none,
+) {
   claim preferences.blocks == old preferences.blocks
   claim identical(preferences.defaults, old preferences.defaults)
   claim every option: Handler, purpose: Purpose {
+    is_one_off = one_off_pick == option
     is_shown = question.options.has(option) and any kind in question.kinds {
-      (old preferences).choice_covers(question.action, kind, catalog.lineage(kind), purpose)
+      lineage = catalog.lineage(kind)
+      (old preferences).choice_covers(question.action, kind, lineage, purpose)
+        and not (is_one_off and (old preferences).default_source(question.action, lineage) is none)
     }
 
     preferences.was_offered(option, purpose)
       == (is_shown or (old preferences).was_offered(option, purpose))
   }
 
+  // With no default, a one-off pick hasn't been turned down, so a later default has to face it.
+  others = question.options.filter(option => one_off_pick != option)
   for kind in question.kinds {
-    preferences.record_offer(question.options, question.action, kind, catalog.lineage(kind))
+    lineage = catalog.lineage(kind)
+    has_default = preferences.default_for(question.action, lineage) is not none
+    seen = if has_default { question.options } else { others }
+    preferences.record_offer(seen, question.action, kind, lineage)
   }
 }
 

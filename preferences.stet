@@ -189,6 +189,7 @@ internal fn Preferences.mark_seen(edit self, offered: [Handler], action: Action,
     @was_offered(handler, purpose) == (is_shown or (old self).was_offered(handler, purpose))
   }
 
+  if offered.is_empty() { return }
   @seen.get_or_insert(Purpose { action, kind }, Set()).extend(offered)
 }
 

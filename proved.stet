@@ -426,8 +426,12 @@ pub fn answer_has_no_side_effects(
   claim if fails { identical(preferences, old preferences) }
   claim if succeeds {
     every option: Handler, purpose: Purpose {
+      is_one_off = scope == :once and option == handler
       is_shown = question.options.has(option) and any kind in question.kinds {
-        (old preferences).choice_covers(question.action, kind, catalog.lineage(kind), purpose)
+        lineage = catalog.lineage(kind)
+        (old preferences).choice_covers(question.action, kind, lineage, purpose)
+          and not (is_one_off
+            and (old preferences).default_source(question.action, lineage) is none)
       }
 
       preferences.was_offered(option, purpose)
@@ -499,11 +503,18 @@ pub fn one_off_pick_is_not_hidden(
     preferences.was_offered(pick, purpose) == (old preferences).was_offered(pick, purpose)
   }
 
+  // A kind with no default falls under none that has one, so it can't see what's recorded there.
+  prove every asked: Kind, source: Kind {
+    if lineage.has(asked) and catalog.falls_under(asked, source) { lineage.has(source) }
+  } by {
+    catalog.is_transitive(purpose.kind, asked, source)
+  }
+
   _ = answer(catalog, edit preferences, question, pick, :once)
 }
 
 // Once a handler has been on offer for a kind, it's never a new rival for it, whatever is
-// installed.
+// installed. The exception is one that was picked just once, while the kind had no default.
 pub fn answered_rivals_are_not_new(
   catalog: Catalog,
   edit preferences: Preferences,
@@ -513,8 +524,13 @@ pub fn answered_rivals_are_not_new(
   kind: Kind,
 ) -> Decision {
   require question.kinds.has(kind)
+  spec had_no_default =
+    (old preferences).default_source(question.action, catalog.lineage(kind)) is none
+
   claim if succeeds and result is :ask(next) and next.reason is :new_rivals(_, rivals) {
-    every rival in rivals { not question.options.has(rival) }
+    every rival in rivals {
+      not question.options.has(rival) or (had_no_default and reply == :ordinary(rival, :once))
+    }
   }
 
   _ = respond(catalog, edit preferences, question, reply)
@@ -523,6 +539,7 @@ pub fn answered_rivals_are_not_new(
   lineage = later.lineage(kind)
   prove every option in question.options {
     preferences.is_familiar(option, question.action, lineage)
+      or (had_no_default and reply == :ordinary(option, :once))
   }
 
   prove if decision is :ask(next) { next.items[0] == 0 and next.items.has(0) }
