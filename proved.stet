@@ -8,7 +8,7 @@ import ./decisions { Decision, Question, Request, decide }
 import ./opener {
   answer, answer_broadly, covering_kinds, narrower_defaults, offer, refresh, resolve, set_default,
 }
-import ./preferences { Preferences }
+import ./preferences { Block, Preferences }
 import ./rules { Handover, Situation, is_narrower, is_well_formed, situation }
 
 // Either sort of answer, for the claims that hold of both.
@@ -804,6 +804,23 @@ pub fn rename_escapes_no_block(
 
   preferences.rename_handler(old_name, new_name)
   decide(catalog, preferences, request)
+}
+
+// A handler goes through some names, which may repeat, and a block is lifted under the last. None
+// of them then has that block, however the handler is renamed among them afterwards.
+pub fn lifted_block_stays_lifted(
+  edit preferences: Preferences,
+  names: [Handler],
+  block: Block,
+  later: [(Handler, Handler)],
+) {
+  require names.last() == block.handler
+  require every rename in later { names.has(rename.0) and names.has(rename.1) }
+  claim every name in names { not preferences.blocks.has(Block { ..block, handler: name }) }
+
+  for at in 1..names.size { preferences.rename_handler(names[at - 1], names[at]) }
+  preferences.unblock(block)
+  for (old_name, new_name) in later { preferences.rename_handler(old_name, new_name) }
 }
 
 // If a kind went to its default unasked, it still does after an update to a name that's new to the

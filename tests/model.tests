@@ -44,12 +44,16 @@ data Fact { handler: Handler, action: Action, kind: Kind, priority: Int = 0 }
 
 fn Fact.purpose(self) -> opener.Purpose { opener.Purpose { action: @action, kind: @kind } }
 
+// A block was set, by the person or by a rename that copied another onto it.
+data Setting { block: Block, copied_from: Block? = none }
+
 data Model {
   links: List<Link> = [],
   lineages: Map<Kind, List<Kind>> = Map.of(kinds, kind => (kind, lineage_of([], kind))),
   registered: List<Fact> = [],  // The newest is first.
   blocks: List<Block> = [],
-  defaults: List<Fact> = [],  // The newest is first.
+  settings: List<Setting> = [],  // All that there have ever been, oldest first.
+  defaults: List<Fact> = [],     // The newest is first.
   shown: List<Fact> = [],
 }
 
@@ -170,9 +174,30 @@ fn renamed(facts: [Fact], old_name: Handler, new_name: Handler) -> List<Fact> {
 fn Model.rename(edit self, old_name: Handler, new_name: Handler) {
   @defaults = renamed(@defaults, old_name, new_name)
   @shown = renamed(@shown, old_name, new_name)
-  for block in copy @blocks {
-    if block.handler == old_name { @blocks.push(Block { ..block, handler: new_name }) }
+  if old_name == new_name { return }
+  for block in @blocks.filter(block => block.handler == old_name) {
+    @set_block(Setting { block: Block { ..block, handler: new_name }, copied_from: block })
   }
+}
+
+fn Model.set_block(edit self, setting: Setting) {
+  @blocks.push_unique(setting.block)
+  @settings.push(setting)
+}
+
+// A block, and all that renames have copied it to since it was last set.
+fn Model.spread_of(self, block: Block) -> List<Block> {
+  last = @settings.find_last_where(setting => setting.block == block) else panic("it was set")
+  var spread: List<Block> = [block]
+  for setting in @settings[last..] {
+    if setting.copied_from is some(source) and spread.has(source) { spread.push(setting.block) }
+  }
+
+  spread
+}
+
+fn Model.unblock(edit self, block: Block) {
+  @blocks = @blocks.filter(other => not @spread_of(other).has(block))
 }
 
 // One selection on its way through its questions.
@@ -395,6 +420,21 @@ fn World.set_default(edit self, fact: Fact) {
   @model.defaults.insert(0, fact)
 }
 
+fn World.block(edit self, block: Block) {
+  @preferences.block(block)
+  @model.set_block(Setting { block })
+}
+
+fn World.unblock(edit self, block: Block) {
+  expect @preferences.unblock(block) == @model.blocks.has(block)
+  @model.unblock(block)
+  expect @preferences.blocks == @model.blocks
+}
+
+fn World.restart(edit self) {
+  @preferences = json.decode_saved<Preferences>(json.encode(@preferences))
+}
+
 fn World.rename(edit self, old_name: Handler, new_name: Handler) {
   @preferences.rename_handler(old_name, new_name)
   @model.rename(old_name, new_name)
@@ -431,22 +471,15 @@ fn World.step(edit self) {
       @catalog.unregister(handler)
       @model.registered.retain(fact => fact.handler != handler)
     }
-    5 => {
-      block = Block { handler, kind, action: if @rng.below(2) == 0 { none } else { action } }
-      @preferences.block(block)
-      @model.blocks.push(block)
-    }
-    6 => if @rng.choice(@model.blocks) is some(block) {
-      expect @preferences.unblock(block)
-      @model.blocks.retain(other => other != block)
-    }
+    5 => @block(Block { handler, kind, action: if @rng.below(2) == 0 { none } else { action } })
+    6 => if @rng.choice(copy @model.blocks) is some(block) { @unblock(block) }
     7 => @set_default(Fact { handler, action, kind })
     8 | 9 => {
       cleared = @model.defaults.first_where(fact => fact.action == action and fact.kind == kind)
       expect @preferences.clear_default(action, kind) == cleared?.handler
       @model.defaults.retain(fact => fact.action != action or fact.kind != kind)
     }
-    10 => @preferences = json.decode_saved<Preferences>(json.encode(@preferences))
+    10 => @restart()
     11..=17 => @select(action)
     18 | 19 => if @can_add_parents { @add_parent(kind, @random_kind()) }
     20 => if @rng.choice(@open) is some((errand, question)) {
@@ -504,5 +537,24 @@ test "broad answers agree with the model among many parents and defaults" (seed:
     world.step()
     world.answer_broadly(world.random_handler(), world.random_kind())
     world.expect_saved()
+  }
+}
+
+// An ordinary session seldom copies a block more than once before it's lifted.
+test "lifting agrees with the model among many renames" (seed: u64) {
+  var world = World { rng: random.new(seed), can_add_parents: false }
+  for _ in 0..100 {
+    block = Block {
+      handler: world.random_handler(),
+      action: if world.rng.below(2) == 0 { none } else { "view" },
+      kind: if world.rng.below(2) == 0 { "*" } else { "png" },
+    }
+
+    match world.rng.below(10) {
+      0..=2 => world.block(block)
+      3..=5 => world.unblock(block)
+      6 => world.restart()
+      else => world.rename(block.handler, world.random_handler())
+    }
   }
 }
