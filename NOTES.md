@@ -1,10 +1,11 @@
 # Notes
 
 ## Open questions
-- **What does a rename do to blocks?** The ticket doesn't say, so rule 1 decides: the new name gets
-  each of the old name's blocks, and the old name keeps them. If they didn't follow, an update could
-  hand items to a blocked handler, unasked. The alternative is to move them, which leaves a shorter
-  list, but lets the handler be chosen or offered while the catalog still has its old name.
+- **Should repeating an earlier rename set its copy again?** It does, since it copies onto it. So if
+  Paint became Studio and then Canvas, and the host repeats only the first rename, or repeats it last,
+  unblocking Canvas leaves Studio blocked. Repeating the second then blocks Canvas again, which strains
+  rule 12. But the same calls are made if Studio is by then another handler's name, and lifting its
+  block would break rule 1. So the block stays, and a host should repeat renames in their order.
 
 ## Rules that must always hold
 1. A handler that I blocked is never chosen for me, and never offered to me, even if it's renamed.
@@ -23,6 +24,10 @@
 10. Doing the same rename twice in a row is the same as doing it once.
 11. Picking a handler just once, for a kind with no default, never stops me from being asked about
     that handler later.
+12. Once I've lifted a block from a handler under its latest name, repeating or undoing its renames
+    doesn't bring that block back.
+13. Lifting a block lifts no other, except those that it was copied from and that haven't been set
+    again since. A rename lifts none.
 
 ## Other rules
 - Names are compared exactly. A host that uses MIME types should lower their case and drop their
@@ -91,9 +96,16 @@
 - Wherever the old name had been seen, the new one has been seen instead. If the old name is
   registered again, it's an unseen rival, except where it's still blocked.
 - The new name keeps its own defaults and blocks, and stays seen where it was.
-- Each block on the old name is copied to the new one, for the same action and kind. Like any block,
-  the copy beats a default, even one that the new name already had. The two are lifted separately, and
-  repeating the rename brings back a copy that was lifted while the original stayed.
+- Each block on the old name is copied to the new one, for the same action and kind, and the old name
+  keeps it. Like any block, the copy beats a default, even one that the new name already had.
+- Lifting a copy also lifts each block that it was copied from, back through any number of renames.
+  That goes for a copy that the new name already had, too. Lifting an original leaves its copies alone.
+- An original that's set again, by the person or by a rename that copies onto it, is a block in its own
+  right, and lifting its earlier copies no longer lifts it. They still lift the blocks that it had been
+  copied from, and so does lifting it.
+- Lifting a block that isn't there lifts nothing.
+- All of that survives saving and loading. In preferences from a version that didn't record copies,
+  each block stands alone until a rename copies it.
 - Renaming a handler to its own name changes nothing. Nor does renaming one that the preferences never
   mention.
 - A rename doesn't touch the catalog, which the host may update before or after.

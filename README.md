@@ -61,14 +61,15 @@ as in `Kind(text)`. Every kind falls under `any_kind`, which is `"*"`.
 | `refresh(catalog, preferences, question)` | Decides afresh and keeps earlier answers. Call it if `answer` fails, or if the person blocks an option from the dialog. |
 | `set_default(catalog, edit preferences, action, kind, handler)` | Sets a default for a kind and all under it. Fails if the handler can't take that kind, or is blocked. |
 | `preferences.clear_default(action, kind)` | Forgets one. `preferences.defaults` lists them. |
-| `preferences.block(block)`, `unblock(block)` | Takes a `Block { handler }`, which an `action` or a `kind` can narrow. `preferences.blocks` lists them. |
+| `preferences.block(block)`, `unblock(block)` | Takes a `Block { handler }`, which an `action` or a `kind` can narrow. `preferences.blocks` lists them. Unblocking also lifts the blocks that renames copied it from, unless they've been set again since. |
 | `preferences.rename_handler(old_name, new_name)` | Follows a handler to its new name. Defaults and what has been seen move to it, and blocks are copied, so both names have them. Update the catalog yourself, before or after. |
 
 A `Question` has its `options`, best first, the `items` and `kinds` that an answer will settle, its
 `action` and its `reason`. If the person closes the dialog, just drop it.
 
 Save preferences with `json.encode(preferences)`, after any answer or other change, and read them
-with `json.decode_saved<Preferences>(text)`.
+with `json.decode_saved<Preferences>(text)`. Earlier versions' files still load. Those versions refuse
+a file that records a copied block.
 
 For each kind of item, counting only handlers that are registered for it and aren't blocked:
 
@@ -89,6 +90,9 @@ answer.
   count as seeing it, but doesn't undo that either. So if it was an option at another choice for that
   kind, or is recorded as seen in preferences that an earlier version saved, a later default beats it
   unasked.
+- A host that repeats a handler's renames should repeat them in their order, up to the latest. Each one
+  sets its copies again, so after just an earlier one, unblocking the latest name leaves the block on
+  the name in between.
 
 ## What's proved
 These hold for any catalog, preferences and selection, of calls that return. Most are stated in
@@ -154,7 +158,9 @@ kind if it's recorded as seen for that kind or any that it falls under.
 - `set_default` is accepted just if the handler can take the kind and isn't blocked. It changes that
   one default, and records as seen what `:always` would, among all of the kind's unblocked handlers.
   Resolving an item of that kind then gives it to the handler, with no question.
-- `clear_default`, `block` and `unblock` each change the one default or block, and nothing else.
+- `clear_default` and `block` each change the one default or block, and no other.
+- `unblock` lifts the block, if it's there, and just those that it's recorded as a copy of. Neither it
+  nor `block` changes a default or what has been seen, and `clear_default` changes nothing else.
 
 **Renames**
 - Each default that had the old name has the new one. No other changes, and none is added or removed.
@@ -162,6 +168,12 @@ kind if it's recorded as seen for that kind or any that it falls under.
   What's been seen of other handlers doesn't change.
 - No block is lost, and the only new ones are the old name's, copied to the new name. So where the old
   name was blocked, neither name is chosen or offered, whether or not the catalog has been updated.
+- Only a rename records a copy. It records each block that it copies to as a copy of the old name's
+  block, and of all that that one is a copy of. A block's copies are forgotten just when it's lifted
+  or set again, by `block` or by a rename that copies onto it.
+- If a handler goes through any series of renames, and a block is then lifted under its last name, none
+  of its names has that block, and no renames among them bring it back. That's proved for a series
+  with no other calls in between.
 - Doing a rename twice in a row is the same as doing it once. Renaming a handler to its own name
   changes nothing, and nor does renaming one that the preferences never mention.
 - An item that went to its default unasked still does after an update, which moves a handler's
@@ -182,7 +194,7 @@ kind if it's recorded as seen for that kind or any that it falls under.
 - Priorities, the ranking of options, and the order of a split's handlers and items.
 - Which kinds share a question, which question comes first, and which handlers a menu leaves out.
 - The order of covering kinds and of narrower defaults, and which reason is given for a refusal.
-- That saved preferences read back.
+- That saved preferences read back, with their copies, and that earlier versions' files do.
 - That no call panics. Indexes and lookups that aren't proved safe are checked at run time.
 
 Long random sessions are compared with a plain model, down to the order of each lineage, question and

@@ -12,40 +12,90 @@ pub type Preferences {
   // The handlers that were on offer at each choice. This is kept apart from the defaults, so that
   // changing one doesn't make a familiar rival look new.
   seen: Map<Purpose, Set<Handler>>,
-}
 
-// No field has a default, so a file that has lost its blocks is refused, and doesn't lift them.
-pub Preferences is Json { is_saved = true }
+  // The names that renames have copied each block to since it was last set. Copies of copies are
+  // listed too, so that they still lift it if a block in between is set again.
+  copies: Map<Block, Set<Handler>> = Map(),
+}
+  claim every method except [block, unblock, rename_handler] { identical(@copies, old @copies) }
+
+// Only copies has a default, since older files lack it. So a file that has lost its blocks is
+// refused, and doesn't lift them.
+pub Preferences is Json {
+  is_saved = true
+  omits_defaults = true
+}
 
 pub fn Preferences.new() -> Preferences {
   claim result.blocks.is_empty() and result.defaults.is_empty()
   claim every handler: Handler, purpose: Purpose { not result.was_offered(handler, purpose) }
+  claim every block: Block, name: Handler { not result.was_copied(block, name) }
 
   Preferences { blocks: [], defaults: Map(), seen: Map() }
 }
 
+// Sets a block. If it was already there, lifting its earlier copies no longer lifts it.
 pub fn Preferences.block(edit self, block: Block) {
   claim every other: Block {
     @blocks.has(other) == (other == block or (old @blocks).has(other))
   }
 
-  claim identical(self, Preferences { ..old self, blocks: @blocks })
+  claim every other: Block, name: Handler {
+    @was_copied(other, name) == (other != block and (old self).was_copied(other, name))
+  }
+
+  claim identical(self, Preferences { ..old self, blocks: @blocks, copies: @copies })
 
   @blocks.push_unique(block)
+  @copies.swap_remove(block)
 }
 
-// Lifts exactly this block, and returns whether it was there. Others on the handler still apply.
+// Lifts this block and those that renames copied it from, and returns whether it was there. Others
+// on the handler still apply.
 pub fn Preferences.unblock(edit self, block: Block) -> ignorable Bool {
   claim result == (old @blocks).has(block)
   claim every other: Block {
-    @blocks.has(other) == (other != block and (old @blocks).has(other))
+    @blocks.has(other) == ((old @blocks).has(other) and not (old self).lifts(block, other))
   }
 
-  claim identical(self, Preferences { ..old self, blocks: @blocks })
+  claim every other: Block, name: Handler {
+    @was_copied(other, name)
+      == ((old self).was_copied(other, name) and not (old self).lifts(block, other))
+  }
 
-  was_there = @blocks.has(block)
-  @blocks.retain(other => other != block)
-  was_there
+  claim identical(self, Preferences { ..old self, blocks: @blocks, copies: @copies })
+
+  if not @blocks.has(block) { return false }
+
+  lifted = @originals_of(block).union(Set.of([block]))
+  @blocks.retain(other => not lifted.has(other))
+  for other in lifted {
+    invariant every original: Block {
+      is_done = lifted.has(original) and not _rest.has(original)
+      identical(@copies.get(original), if is_done { none } else { (old @copies).get(original) })
+    }
+
+    @copies.swap_remove(other)
+  }
+
+  true
+}
+
+fn Preferences.originals_of(self, block: Block) -> Set<Block> {
+  claim every other: Block { result.has(other) == @is_copy(block, other) }
+
+  var originals = Set<Block>()
+  for other, names in @copies {
+    invariant every original: Block {
+      originals.has(original) == (not _rest.has(original) and @is_copy(block, original))
+    }
+
+    if other.action == block.action and other.kind == block.kind and names.has(block.handler) {
+      originals.add(other)
+    }
+  }
+
+  originals
 }
 
 // Returns the handlers that are blocked for an action on any kind in a lineage.
@@ -104,6 +154,17 @@ pub fn Preferences.rename_handler(edit self, old_name: Handler, new_name: Handle
       == (is_copy or (old self).is_blocked(handler, action, lineage))
   }
 
+  claim old_name == new_name or every block: Block, name: Handler {
+    is_set_again =
+      block.handler == new_name and (old @blocks).has(Block { ..block, handler: old_name })
+    reached_old_name = (block.handler == old_name and (old @blocks).has(block))
+      or (old self).was_copied(block, old_name)
+    @was_copied(block, name)
+      == (not is_set_again
+        and ((name == new_name and reached_old_name) or (old self).was_copied(block, name)))
+  }
+
+  claim @is_renamed(old_name, new_name)
   claim if (old self).is_renamed(old_name, new_name) { identical(self, old self) }
 
   if old_name == new_name { return }
@@ -127,8 +188,34 @@ pub fn Preferences.rename_handler(edit self, old_name: Handler, new_name: Handle
     if handlers.swap_remove(old_name) { handlers.add(new_name) }
   }
 
-  for block in @blocks.filter(block => block.handler == old_name) {
+  for _, edit names in @copies {
+    invariant every block: Block, name: Handler {
+      is_added =
+        name == new_name and not _rest.has(block) and (old self).was_copied(block, old_name)
+      @was_copied(block, name) == (is_added or (old self).was_copied(block, name))
+    }
+
+    invariant if (old self).is_renamed(old_name, new_name) { identical(@copies, old @copies) }
+
+    if names.has(old_name) { names.add(new_name) }
+  }
+
+  spec before = self
+  originals = @blocks.filter(block => block.handler == old_name)
+  for at, block in originals {
+    invariant every other: Block, name: Handler {
+      is_set_again =
+        other.handler == new_name and originals[..at].has(Block { ..other, handler: old_name })
+      is_added = name == new_name and originals[..at].has(other)
+      @was_copied(other, name)
+        == (not is_set_again and (is_added or before.was_copied(other, name)))
+    }
+
+    invariant every done in originals[..at] { not @copies.has(Block { ..done, handler: new_name }) }
+    invariant if (old self).is_renamed(old_name, new_name) { identical(@copies, old @copies) }
+
     @block(Block { ..block, handler: new_name })
+    @copies.get_or_insert(block, Set()).add(new_name)
   }
 
   prove every block in old @blocks {
@@ -204,6 +291,20 @@ pub spec fn Preferences.is_blocked(
   }
 }
 
+// Whether renames have copied a block to a name, since the block was last set.
+pub spec fn Preferences.was_copied(self, block: Block, name: Handler) -> Bool {
+  @copies.get(block) is some(names) and names.has(name)
+}
+
+pub spec fn Preferences.is_copy(self, block: Block, original: Block) -> Bool {
+  block == Block { ..original, handler: block.handler } and @was_copied(original, block.handler)
+}
+
+// Whether lifting one block lifts the other.
+pub spec fn Preferences.lifts(self, block: Block, other: Block) -> Bool {
+  @blocks.has(block) and (other == block or @is_copy(block, other))
+}
+
 // The nearest kind in a lineage that has a default.
 pub spec fn Preferences.default_source(self, action: Action, lineage: [Kind]) -> Kind? {
   at = try lineage.find_where(kind => @defaults.has(Purpose { action, kind }))
@@ -244,7 +345,11 @@ pub spec fn Preferences.is_renamed(self, old_name: Handler, new_name: Handler) -
   if old_name == new_name { return true }
   (every _, handler in @defaults { handler != old_name })
     and (every _, handlers in @seen { not handlers.has(old_name) })
+    and (every _, names in @copies { not names.has(old_name) or names.has(new_name) })
     and every block in @blocks {
-      if block.handler == old_name { @blocks.has(Block { ..block, handler: new_name }) }
+      copied = Block { ..block, handler: new_name }
+      if block.handler == old_name {
+        @blocks.has(copied) and @was_copied(block, new_name) and not @copies.has(copied)
+      }
     }
 }

@@ -775,6 +775,7 @@ pub fn needless_rename_changes_nothing(
   new_name: Handler,
 ) {
   spec is_mentioned = (any block in old preferences.blocks { block.handler == old_name })
+    or (any block: Block { (old preferences).was_copied(block, old_name) })
     or any purpose: Purpose {
       (old preferences.defaults).get(purpose) == old_name
         or (old preferences).was_offered(old_name, purpose)
@@ -818,9 +819,23 @@ pub fn lifted_block_stays_lifted(
   require every rename in later { names.has(rename.0) and names.has(rename.1) }
   claim every name in names { not preferences.blocks.has(Block { ..block, handler: name }) }
 
-  for at in 1..names.size { preferences.rename_handler(names[at - 1], names[at]) }
+  for at in 1..names.size {
+    invariant every i in 0..at {
+      earlier = Block { ..block, handler: names[i] }
+      if preferences.blocks.has(earlier) {
+        preferences.lifts(Block { ..block, handler: names[at - 1] }, earlier)
+      }
+    }
+
+    preferences.rename_handler(names[at - 1], names[at])
+  }
+
   preferences.unblock(block)
-  for (old_name, new_name) in later { preferences.rename_handler(old_name, new_name) }
+  for (old_name, new_name) in later {
+    invariant every name in names { not preferences.blocks.has(Block { ..block, handler: name }) }
+
+    preferences.rename_handler(old_name, new_name)
+  }
 }
 
 // If a kind went to its default unasked, it still does after an update to a name that's new to the

@@ -27,6 +27,22 @@ test "defaults, blocks and seen rivals survive a restart" {
   expect question.reason == :new_rivals("paint", ["zoom"])
 }
 
+test "a copied block is saved with the names that it has reached" {
+  with_copies = `{"blocks":[{"handler":"a","kind":"*"},{"handler":"b","kind":"*"},`
+    + `{"handler":"c","kind":"*"}],"defaults":[],"seen":[],`
+    + `"copies":[[{"handler":"a","kind":"*"},["b","c"]],[{"handler":"b","kind":"*"},["c"]]]}`
+
+  var preferences = Preferences.new()
+  preferences.block(Block { handler: "a" })
+  preferences.rename_handler("a", "b")
+  preferences.rename_handler("b", "c")
+  expect json.encode(preferences) == with_copies
+
+  preferences = json.decode_saved<Preferences>(with_copies)
+  preferences.unblock(Block { handler: "c" })
+  expect json.encode(preferences) == json.encode(Preferences.new())
+}
+
 test "any names read back as they were" (blocks: List<Block>, defaults: List<(Purpose, Handler)>) {
   var catalog = Catalog.new(), preferences = Preferences.new()
   for (purpose, handler) in defaults {
