@@ -174,6 +174,8 @@ kind if it's recorded as seen for that kind or any that it falls under.
 - If a handler goes through any series of renames, and a block is then lifted under its last name, none
   of its names has that block, and no renames among them bring it back. That's proved for a series
   with no other calls in between.
+- Lifting a block leaves those for any other action or kind. One that has just been set, or copied
+  onto by a rename, isn't lifted with any other.
 - Doing a rename twice in a row is the same as doing it once. Renaming a handler to its own name
   changes nothing, and nor does renaming one that the preferences never mention.
 - An item that went to its default unasked still does after an update, which moves a handler's

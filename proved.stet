@@ -838,6 +838,38 @@ pub fn lifted_block_stays_lifted(
   }
 }
 
+// A block that has just been set, by the person or by a rename from another name, is only lifted
+// by unblocking that very block.
+pub fn fresh_block_stands_alone(
+  edit preferences: Preferences,
+  block: Block,
+  old_name: Handler?,
+  lifted: Block,
+) {
+  require lifted != block
+  require if old_name is some(name) {
+    name != block.handler and preferences.blocks.has(Block { ..block, handler: name })
+  }
+
+  claim preferences.blocks.has(block)
+
+  match old_name {
+    some(name) => preferences.rename_handler(name, block.handler)
+    none => preferences.block(block)
+  }
+
+  preferences.unblock(lifted)
+}
+
+// Whatever a file says was copied, lifting a block leaves those for other actions and kinds.
+pub fn lifting_spares_other_purposes(edit preferences: Preferences, lifted: Block) {
+  claim every block in old preferences.blocks {
+    preferences.blocks.has(block) or (block.action == lifted.action and block.kind == lifted.kind)
+  }
+
+  preferences.unblock(lifted)
+}
+
 // If a kind went to its default unasked, it still does after an update to a name that's new to the
 // catalog and isn't blocked.
 pub fn update_raises_no_question(
