@@ -212,3 +212,5 @@ A broad answer works out the lineage of every declared kind. Replacing a million
 2 s, and 4,000 in a single chain of parents took 9 s.
 Renaming a handler with a million defaults took 0.1 s. A rename reads every block for each one that it
 copies, so 5,000 on one handler took 0.1 s, and 50,000 took 15 s.
+Each block saves every later name that it's been copied to. So one block adds 60 KB of JSON if its
+handler is renamed 100 times, and 6 MB if it's renamed 1,000 times.

@@ -61,6 +61,7 @@ fn main() {
 
   Console.print("one item: {(Clock.monotonic() - single) / 1000}")
   rename_handlers(preferences)
+  lift_through_renames(preferences)
   replace_defaults(catalog, edit preferences, selection)
 }
 
@@ -77,6 +78,20 @@ fn rename_handlers(take preferences: Preferences) {
     handler = preferences.defaults[opener.Purpose { action: "view", kind: kind_at(kind) }]
     if handler != handler_at(handler_count + kind % families) { panic("a default was left behind") }
   }
+}
+
+// One blocked handler goes through a thousand names, in a copy of the preferences.
+fn lift_through_renames(take preferences: Preferences) {
+  others = preferences.blocks
+  started = Clock.monotonic()
+  preferences.block(Block { handler: "version 0" })
+  for version in 0..1000 {
+    preferences.rename_handler(Handler("version {version}"), Handler("version {version + 1}"))
+  }
+
+  preferences.unblock(Block { handler: "version 1000" })
+  Console.print("1,000 renames and a lifting: {Clock.monotonic() - started}")
+  if preferences.blocks != others { panic("just that handler's blocks should have been lifted") }
 }
 
 // One answer about every kind leaves a single default, in place of one for each.
