@@ -13,8 +13,10 @@
 3. An item only goes to a handler that registered for that action on that kind of item.
 4. Once I've set a default, it's used, and I'm asked again only if it's unavailable or there's a
    rival that I haven't seen.
-5. An item that has a default never goes to another handler without my being asked. No default that
-   I set is replaced or forgotten except by my own choice.
+5. An item that has a default never goes to another handler without my being asked. Its default is
+   the nearest of mine at that moment, so it can come to inherit another of mine unasked, when I set
+   or clear a default or when a kind gets a new parent. No default that I set is replaced or forgotten
+   except by my own choice.
 6. Choosing a handler just this once leaves my defaults as they were.
 7. After a broad answer, the kinds that I was asked about have my pick as their default. Every other
    kind has my pick or just what it had before, never a third handler.

@@ -90,9 +90,13 @@ answer.
   count as seeing it, but doesn't undo that either. So if it was an option at another choice for that
   kind, or is recorded as seen in preferences that an earlier version saved, a later default beats it
   unasked.
+- A block stays on its name until it's lifted. A host that gives a freed name to another handler should
+  lift the blocks left on it, once the former holder is out of the catalog.
 - A host that repeats a handler's renames should repeat them in their order, up to the latest. Each one
   sets its copies again, so after just an earlier one, unblocking the latest name leaves the block on
   the name in between.
+- Names are compared exactly, and the kind `"*"` is the only wildcard. A block on the kind `"image/*"`,
+  or on the action `"*"`, stops nothing else. To block every action, leave the action out.
 
 ## What's proved
 These hold for any catalog, preferences and selection, of calls that return. Most are stated in
@@ -100,8 +104,8 @@ proved.stet, and the rest in broad.stet and on the methods of `Catalog` and `Pre
 defines the table above.
 
 An item's *default* is that of the nearest kind in its lineage that has one, at the moment of the
-decision. So setting a default for one of its broader kinds, or adding a parent, can move an item to
-another handler with no question, even partway through a selection. A handler has been *seen* for a
+decision. So setting or clearing a default for one of those kinds, or adding a parent, can move an item
+to another handler with no question, even partway through a selection. A handler has been *seen* for a
 kind if it's recorded as seen for that kind or any that it falls under.
 
 **Decisions**

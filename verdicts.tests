@@ -31,14 +31,16 @@ fn keeps_paint_from(block: Block, action: Action, kind: Kind) -> Bool {
 }
 
 test keeps_paint_from {
-  Block { handler: "paint" }, "edit", "png"                 => true
-  Block { handler: "gallery" }, "edit", "png"               => false
-  Block { handler: "paint", action: "view" }, "view", "png" => true
-  Block { handler: "paint", action: "view" }, "edit", "png" => false
-  Block { handler: "paint", kind: "image" }, "view", "png"  => true
-  Block { handler: "paint", kind: "png" }, "view", "png"    => true
-  Block { handler: "paint", kind: "png" }, "view", "gif"    => false
-  Block { handler: "paint", kind: "png" }, "view", "image"  => false
+  Block { handler: "paint" }, "edit", "png"                  => true
+  Block { handler: "gallery" }, "edit", "png"                => false
+  Block { handler: "paint", action: "view" }, "view", "png"  => true
+  Block { handler: "paint", action: "view" }, "edit", "png"  => false
+  Block { handler: "paint", kind: "image" }, "view", "png"   => true
+  Block { handler: "paint", kind: "png" }, "view", "png"     => true
+  Block { handler: "paint", kind: "png" }, "view", "gif"     => false
+  Block { handler: "paint", kind: "png" }, "view", "image"   => false
+  Block { handler: "paint", kind: "image/*" }, "view", "png" => false
+  Block { handler: "paint", action: "*" }, "view", "png"     => false
 }
 
 test "lifting one block leaves the handler's others in force" {

@@ -127,3 +127,14 @@ test "a kind with two parents follows the first one's default, as soon as there 
   expect question.items == [0]
   expect answer(catalog, edit preferences, question, "paint", :always) is :handler("paint")
 }
+
+test "a new parent can bring a kind another of the person's defaults, with no question" {
+  var catalog = installed(), preferences = Preferences.new()
+  catalog.register("hex", "view", any_kind)
+  set_default(catalog, edit preferences, "view", any_kind, "hex")
+  set_default(catalog, edit preferences, "view", "image", "paint")
+  expect resolve(catalog, preferences, "view", ["webp"]) is :handler("hex")
+
+  catalog.add_parent("webp", "image")
+  expect resolve(catalog, preferences, "view", ["webp"]) is :handler("paint")
+}

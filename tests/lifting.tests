@@ -139,3 +139,14 @@ test "repeating two renames in order keeps the chain, and repeating just the fir
   viewer.preferences.unblock(Block { handler: "Canvas" })
   expect blocks(viewer) == if is_whole { "" } else { "Studio *" }
 }
+
+test "a block stays on a freed name until the host lifts it, which leaves the former holder's" {
+  var viewer = with_studio_blocked()
+  viewer.set("image", "Gallery")
+  update(edit viewer, "Gallery", "Paint")
+  expect viewer.open(["png"]) is :unhandled
+
+  viewer.preferences.unblock(Block { handler: "Paint" })
+  expect blocks(viewer) == "Studio *"
+  expect viewer.open(["png"]) is :handler("Paint")
+}
