@@ -831,11 +831,7 @@ pub fn lifted_block_stays_lifted(
   }
 
   preferences.unblock(block)
-  for (old_name, new_name) in later {
-    invariant every name in names { not preferences.blocks.has(Block { ..block, handler: name }) }
-
-    preferences.rename_handler(old_name, new_name)
-  }
+  for (old_name, new_name) in later { preferences.rename_handler(old_name, new_name) }
 }
 
 // A block that has just been set, by the person or by a rename from another name, is only lifted
