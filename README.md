@@ -87,9 +87,8 @@ answer.
 
 ## Limits
 - Whatever has been seen stays seen. Picking a handler just once, for a kind with no default, doesn't
-  count as seeing it, but doesn't undo that either. So if it was an option at another choice for that
-  kind, or is recorded as seen in preferences that an earlier version saved, a later default beats it
-  unasked.
+  count as seeing it, but doesn't undo that either. So if another choice counted it as seen, a later
+  default beats it unasked. That includes a one-off pick in preferences that an earlier version saved.
 - A block stays on its name until it's lifted. A host that gives a freed name to another handler should
   lift the blocks left on it, once the former holder is out of the catalog.
 - A host that repeats a handler's renames should repeat them in their order, up to the latest. Each one
@@ -173,13 +172,13 @@ kind if it's recorded as seen for that kind or any that it falls under.
 - No block is lost, and the only new ones are the old name's, copied to the new name. So where the old
   name was blocked, neither name is chosen or offered, whether or not the catalog has been updated.
 - Only a rename records a copy. It records each block that it copies to as a copy of the old name's
-  block, and of all that that one is a copy of. A block's copies are forgotten just when it's lifted
-  or set again, by `block` or by a rename that copies onto it.
+  block, and of all that that one is a copy of. The record of a block's copies is dropped just when
+  that block is lifted or set again, by `block` or by a rename that copies onto it.
 - If a handler goes through any series of renames, and a block is then lifted under its last name, none
   of its names has that block, and no renames among them bring it back. That's proved for a series
   with no other calls in between.
 - Lifting a block leaves those for any other action or kind. One that has just been set, or copied
-  onto by a rename, isn't lifted with any other.
+  onto by a rename, is only lifted by unblocking that very block.
 - Doing a rename twice in a row is the same as doing it once. Renaming a handler to its own name
   changes nothing, and nor does renaming one that the preferences never mention.
 - An item that went to its default unasked still does after an update, which moves a handler's
