@@ -1,12 +1,5 @@
 # Notes
 
-## Open questions
-- **Should repeating an earlier rename set its copy again?** It does, since it copies onto it. So if
-  Paint became Studio and then Canvas, and the host repeats only the first rename, or repeats it last,
-  unblocking Canvas leaves Studio blocked. Repeating the second then blocks Canvas again, which strains
-  rule 12. But the same calls are made if Studio is by then another handler's name, and lifting its
-  block would break rule 1. So the block stays, and a host should repeat renames in their order.
-
 ## Rules that must always hold
 1. A handler that I blocked is never chosen for me, and never offered to me, even if it's renamed.
 2. Each item that I select goes to exactly one handler, or I'm told that nothing can take it.
@@ -27,7 +20,8 @@
 11. Picking a handler just once, for a kind with no default, never stops me from being asked about
     that handler later.
 12. Once I've lifted a block from a handler under its latest name, repeating or undoing its renames
-    doesn't bring that block back.
+    doesn't bring that block back. This counts on renames being repeated in their order, up to the
+    latest. Repeating only an earlier rename sets its copy again, and that block stays.
 13. Lifting a block lifts no other, except those that it was copied from and that haven't been set
     again since. A rename lifts none.
 
