@@ -1,5 +1,5 @@
 import json
-import opener { Block, Kind, Narrower, NotCovering, Preferences }
+import opener { Block, Kind, Narrower, NotCovering, Preferences, Purpose }
 import ./desk { question_in }
 import ./viewer { Viewer }
 
@@ -175,4 +175,21 @@ test "a kind that comes to inherit a pick that's blocked for it is asked about" 
   viewer.answer(viewer.menu(["png"]), "Paint", "image", :replace)
   question = question_in(viewer.open(["animation"]))
   expect question.reason == :unavailable("Paint") and question.options == ["Gallery"]
+}
+
+test "replacing stays within its action" {
+  var viewer = Viewer.new()
+  viewer.catalog.register("Gallery", "edit", "image")
+  viewer.catalog.register("Paint", "edit", "image")
+  viewer.set("png", "Gallery")
+  question = question_in(opener.resolve(viewer.catalog, viewer.preferences, "edit", ["png"]))
+  expect viewer.defaults_under(question, "image") == ""
+
+  viewer.answer(question, "Paint", "image", :replace)
+  expect viewer.preferences.defaults.into_list() == [
+    (Purpose { action: "view", kind: "png" }, "Gallery"),
+    (Purpose { action: "edit", kind: "image" }, "Paint"),
+  ]
+  expect viewer.open(["png"]) is :handler("Gallery")
+  expect question_in(viewer.open(["gif"])).reason == :no_default
 }

@@ -1,5 +1,7 @@
+import json
 import opener { Block, Catalog, Preferences, answer, any_kind, resolve, set_default }
 import ./desk { installed, question_in }
+import ./viewer { Viewer }
 
 fn paint_for_images(catalog: Catalog) -> Preferences {
   var preferences = Preferences.new()
@@ -137,4 +139,26 @@ test "a new parent can bring a kind another of the person's defaults, with no qu
 
   catalog.add_parent("webp", "image")
   expect resolve(catalog, preferences, "view", ["webp"]) is :handler("paint")
+}
+
+test "a question that's closed without an answer comes back, even after a restart" {
+  var viewer = Viewer.new()
+  viewer.set("image", "Paint")
+  viewer.register("Zoom", "image")
+  for _ in 0..2 {
+    question = question_in(viewer.open(["png"]))
+    expect question.reason == :new_rivals("Paint", ["Zoom"])
+    expect question.options == ["Paint", "Gallery", "Zoom"]
+    viewer.preferences = json.decode_saved<Preferences>(json.encode(viewer.preferences))
+  }
+}
+
+test "clearing a default forgets nothing that was seen" {
+  var viewer = Viewer.new()
+  viewer.set("image", "Paint")
+  viewer.catalog.unregister("Gallery")
+  viewer.preferences.clear_default("view", "image")
+  viewer.set("image", "Paint")
+  viewer.register("Gallery", "image")
+  expect viewer.open(["png"]) is :handler("Paint")
 }

@@ -150,3 +150,22 @@ test "a block stays on a freed name until the host lifts it, which leaves the fo
   expect blocks(viewer) == "Studio *"
   expect viewer.open(["png"]) is :handler("Paint")
 }
+
+test "where copies fork, lifting one lifts the original and leaves the other" {
+  var viewer = with_studio_blocked()
+  viewer.preferences.rename_handler("Paint", "Canvas")
+  viewer.preferences.unblock(Block { handler: "Studio" })
+  expect viewer.preferences.blocks == [Block { handler: "Canvas" }]
+}
+
+test "where copies meet, lifting that very block lifts both originals" {
+  var viewer = Viewer.new()
+  viewer.preferences.block(Block { handler: "Paint" })
+  viewer.preferences.block(Block { handler: "Gallery" })
+  viewer.preferences.rename_handler("Paint", "Studio")
+  viewer.preferences.rename_handler("Gallery", "Studio")
+  expect not viewer.preferences.unblock(Block { handler: "Studio", action: "view" })
+  expect blocks(viewer) == "Gallery *, Paint *, Studio *"
+  expect viewer.preferences.unblock(Block { handler: "Studio" })
+  expect blocks(viewer) == ""
+}

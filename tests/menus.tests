@@ -1,5 +1,6 @@
 import opener { Block, Preferences, answer, any_kind, offer, resolve, set_default }
 import ./desk { installed, question_in }
+import ./viewer { Viewer }
 
 test "a menu leads with the default, and choosing another once leaves it in place" {
   catalog = installed()
@@ -48,4 +49,14 @@ test "a handler that a menu left out hasn't been seen" {
 
   question = question_in(resolve(catalog, preferences, "view", ["png"]))
   expect question.reason == :new_rivals("paint", ["gallery"])
+}
+
+test "an item is unhandled, with no more questions, if its pick is gone and nothing is left" {
+  var viewer = Viewer.new()
+  viewer.register("Notes", "text")
+  second = question_in(viewer.choose(viewer.menu(["text", "png"]), "Notes", :once))
+  viewer.catalog.unregister("Notes")
+  expect viewer.choose(second, "Paint", :once) is :split(split)
+    and split.assigned.into_list() == [("Paint", [1])]
+    and split.unhandled == [0]
 }

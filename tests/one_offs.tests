@@ -1,6 +1,6 @@
 // What a one-off answer counts as seen.
 import json
-import opener { Block, Preferences }
+import opener { Block, Handler, Preferences }
 import ./desk { question_in }
 import ./viewer { Viewer }
 
@@ -83,4 +83,28 @@ test "a handler that had been seen stays seen, though it's then picked once" {
   viewer.choose(question_in(viewer.open(["docx"])), "Writer", :once)
   viewer.set("zip", "Archive")
   expect viewer.open(["docx"]) is :handler("Archive")
+}
+
+// Paint becomes Studio after a one-off answer, and is only installed once there's a default.
+fn renamed_after_picking(pick: Handler) -> Viewer {
+  var viewer = Viewer.new()
+  viewer.choose(question_in(viewer.open(["png"])), pick, :once)
+  viewer.catalog.unregister("Paint")
+  viewer.preferences.rename_handler("Paint", "Studio")
+  viewer.set("image", "Gallery")
+  viewer.register("Studio", "image")
+  viewer
+}
+
+test "after a rename, a one-off pick is still unseen, and one that was turned down is seen" {
+  expect question_in(renamed_after_picking("Paint").open(["png"])).reason
+    == :new_rivals("Gallery", ["Studio"])
+  expect renamed_after_picking("Gallery").open(["png"]) is :handler("Gallery")
+}
+
+test "a one-off pick of the only option leaves nothing to save" {
+  var viewer = Viewer.new()
+  viewer.register("Notes", "text")
+  expect viewer.choose(viewer.menu(["text"]), "Notes", :once) is :handler("Notes")
+  expect json.encode(viewer.preferences) == json.encode(Preferences.new())
 }

@@ -1,5 +1,6 @@
 import opener { Block, Kind, Preferences, Split, resolve }
 import ./desk { installed, question_in }
+import ./viewer { Viewer }
 
 test "the only handler for some items takes them all" {
   expect resolve(installed(), Preferences.new(), "view", ["text", "text"]) is :handler("notes")
@@ -45,4 +46,15 @@ test "a shared question is ranked by all of its kinds, and not just the first" {
   catalog.register("paint", "view", "gif")
   question = question_in(resolve(catalog, Preferences.new(), "view", ["image", "png", "gif"]))
   expect question.options == ["paint", "gallery"]
+}
+
+test "a tie between a question's kinds goes by name, whichever kind comes first" {
+  var viewer = Viewer.new()
+  viewer.register("Paint", "png")
+  viewer.register("Gallery", "gif")
+  expect question_in(viewer.open(["png"])).options == ["Paint", "Gallery"]
+
+  selection: List<Kind> = each(["png", "gif"], ["gif", "png"])
+  question = question_in(viewer.open(selection))
+  expect question.kinds == selection and question.options == ["Gallery", "Paint"]
 }
