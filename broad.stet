@@ -2,7 +2,7 @@
 part proofs/exceptions
 
 import ./catalog { Catalog }
-import ./choices { Refusal, record_options, refusal_for }
+import ./choices { Refusal, mark_options_seen, refusal_for }
 import ./decisions { Question }
 import ./names { Action, Handler, Kind, Purpose }
 import ./preferences { Preferences }
@@ -146,9 +146,9 @@ pub fn remember_answer(
           (old preferences).choice_covers(question.action, kind, catalog.lineage(kind), purpose)
         }
 
-      preferences.was_offered(option, purpose)
+      preferences.is_marked_seen(option, purpose)
         == ((is_reached and question.options.has(option))
-          or (old preferences).was_offered(option, purpose))
+          or (old preferences).is_marked_seen(option, purpose))
     }
   }
 
@@ -158,7 +158,7 @@ pub fn remember_answer(
   }
 
   giving_way = kinds_giving_way(catalog, preferences, question, handler, covering, narrower)
-  record_options(catalog, edit preferences, question)
+  mark_options_seen(catalog, edit preferences, question)
   preferences.mark_seen(question.options, question.action, covering)
   hand_over(catalog, edit preferences, question.action, handler, covering, giving_way)
   prove every kind: Kind, middle: Kind {
@@ -247,7 +247,7 @@ fn hand_over(
 
   claim preferences.blocks == old preferences.blocks
   claim every option: Handler, purpose: Purpose {
-    preferences.was_offered(option, purpose) == (old preferences).was_offered(option, purpose)
+    preferences.is_marked_seen(option, purpose) == (old preferences).is_marked_seen(option, purpose)
   }
 
   claim plan.may_leave(preferences.defaults)

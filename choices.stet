@@ -75,28 +75,33 @@ pub fn remember_answer(
   claim if succeeds {
     every option: Handler, purpose: Purpose {
       is_one_off = scope == :once and option == handler
-      is_shown = question.options.has(option) and any kind in question.kinds {
+      is_marked = question.options.has(option) and any kind in question.kinds {
         lineage = catalog.lineage(kind)
         (old preferences).choice_covers(question.action, kind, lineage, purpose)
           and not (is_one_off
             and (old preferences).default_source(question.action, lineage) is none)
       }
 
-      preferences.was_offered(option, purpose)
-        == (is_shown or (old preferences).was_offered(option, purpose))
+      preferences.is_marked_seen(option, purpose)
+        == (is_marked or (old preferences).is_marked_seen(option, purpose))
     }
   }
 
   if refusal_for(catalog, preferences, question, handler) is some(refusal) { fail refusal }
-  record_options(catalog, edit preferences, question, if scope == :once { handler } else { none })
+  mark_options_seen(
+    catalog,
+    edit preferences,
+    question,
+    if scope == :once { handler } else { none },
+  )
   if scope == :always {
     for kind in question.kinds { preferences.set_default(question.action, kind, handler) }
   }
 }
 
-// Only what was shown counts as seen, and not a handler that has registered since. This goes by the
-// defaults before an answer, so call it before changing them.
-pub fn record_options(
+// Marks a question's options as seen for each of its kinds, but not a handler that has registered
+// since. This goes by the defaults before an answer, so call it before changing them.
+pub fn mark_options_seen(
   catalog: Catalog,
   edit preferences: Preferences,
   question: Question,
@@ -106,14 +111,14 @@ pub fn record_options(
   claim identical(preferences.defaults, old preferences.defaults)
   claim every option: Handler, purpose: Purpose {
     is_one_off = one_off_pick == option
-    is_shown = question.options.has(option) and any kind in question.kinds {
+    is_marked = question.options.has(option) and any kind in question.kinds {
       lineage = catalog.lineage(kind)
       (old preferences).choice_covers(question.action, kind, lineage, purpose)
         and not (is_one_off and (old preferences).default_source(question.action, lineage) is none)
     }
 
-    preferences.was_offered(option, purpose)
-      == (is_shown or (old preferences).was_offered(option, purpose))
+    preferences.is_marked_seen(option, purpose)
+      == (is_marked or (old preferences).is_marked_seen(option, purpose))
   }
 
   // With no default, a one-off pick hasn't been turned down, so a later default has to face it.
@@ -122,7 +127,7 @@ pub fn record_options(
     lineage = catalog.lineage(kind)
     has_default = preferences.default_for(question.action, lineage) is not none
     seen = if has_default { question.options } else { others }
-    preferences.record_offer(seen, question.action, kind, lineage)
+    preferences.mark_seen_with_source(seen, question.action, kind, lineage)
   }
 }
 
@@ -149,16 +154,16 @@ pub fn set_default(
   claim if succeeds {
     lineage = catalog.lineage(kind)
     every option: Handler, purpose: Purpose {
-      is_shown = situation(catalog, old preferences, action, lineage).is_usable(option)
+      is_marked = situation(catalog, old preferences, action, lineage).is_usable(option)
         and (old preferences).choice_covers(action, kind, lineage, purpose)
 
-      preferences.was_offered(option, purpose)
-        == (is_shown or (old preferences).was_offered(option, purpose))
+      preferences.is_marked_seen(option, purpose)
+        == (is_marked or (old preferences).is_marked_seen(option, purpose))
     }
   }
 
   options = candidates(catalog, preferences, action, kind)
   if not options.has(handler) { fail :unavailable(handler) }
-  preferences.record_offer(options.keys(), action, kind, catalog.lineage(kind))
+  preferences.mark_seen_with_source(options.keys(), action, kind, catalog.lineage(kind))
   preferences.set_default(action, kind, handler)
 }

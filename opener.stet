@@ -56,7 +56,7 @@ pub fn offer(
 }
 
 // Remembers the person's answer, and carries on with the selection, which may take another
-// question. The options are recorded as seen, except for a :once pick on a kind with no default.
+// question. The options are marked as seen, except for a :once pick on a kind with no default.
 pub fn answer(
   catalog: Catalog,
   edit preferences: Preferences,

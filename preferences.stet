@@ -9,8 +9,8 @@ pub type Preferences {
   pub readonly blocks: List<Block>,
   pub readonly defaults: Map<Purpose, Handler>,
 
-  // The handlers that were on offer at each choice. This is kept apart from the defaults, so that
-  // changing one doesn't make a familiar rival look new.
+  // The handlers that choices have marked as seen, which may leave out a one-off pick. This is kept
+  // apart from the defaults, so that changing one doesn't make a rival that was seen look new.
   seen: Map<Purpose, Set<Handler>>,
 
   // The names that renames have copied each block to since it was last set. Copies of copies are
@@ -28,7 +28,7 @@ pub Preferences is Json {
 
 pub fn Preferences.new() -> Preferences {
   claim result.blocks.is_empty() and result.defaults.is_empty()
-  claim every handler: Handler, purpose: Purpose { not result.was_offered(handler, purpose) }
+  claim every handler: Handler, purpose: Purpose { not result.is_marked_seen(handler, purpose) }
   claim every block: Block, name: Handler { not result.was_copied(block, name) }
 
   Preferences { blocks: [], defaults: Map(), seen: Map() }
@@ -138,9 +138,9 @@ pub fn Preferences.rename_handler(edit self, old_name: Handler, new_name: Handle
   }
 
   claim every handler: Handler, purpose: Purpose {
-    is_moved = handler == new_name and (old self).was_offered(old_name, purpose)
-    is_kept = handler != old_name and (old self).was_offered(handler, purpose)
-    @was_offered(handler, purpose) == (is_moved or is_kept)
+    is_moved = handler == new_name and (old self).is_marked_seen(old_name, purpose)
+    is_kept = handler != old_name and (old self).is_marked_seen(handler, purpose)
+    @is_marked_seen(handler, purpose) == (is_moved or is_kept)
   }
 
   claim every block: Block {
@@ -175,9 +175,9 @@ pub fn Preferences.rename_handler(edit self, old_name: Handler, new_name: Handle
 
   for _, edit handlers in @seen {
     invariant every handler: Handler, purpose: Purpose {
-      is_moved = handler == new_name and (old self).was_offered(old_name, purpose)
-      was_seen = (old self).was_offered(handler, purpose)
-      @was_offered(handler, purpose)
+      is_moved = handler == new_name and (old self).is_marked_seen(old_name, purpose)
+      was_seen = (old self).is_marked_seen(handler, purpose)
+      @is_marked_seen(handler, purpose)
         == if _rest.has(purpose) {
           was_seen
         } else {
@@ -242,42 +242,41 @@ fn Preferences.nearest_with_default(self, action: Action, lineage: [Kind]) -> Ki
 }
 
 internal fn Preferences.has_seen(self, handler: Handler, action: Action, lineage: [Kind]) -> Bool {
-  claim result == @is_familiar(handler, action, lineage)
+  claim result == @counts_as_seen(handler, action, lineage)
 
   lineage.any(kind => @seen.get(Purpose { action, kind }) is some(seen) and seen.has(handler))
 }
 
-// Records that the person chose among these handlers for a kind. If the kind inherits a default,
-// they count as seen for that default's kind too, so nothing under it will ask about them.
-internal fn Preferences.record_offer(
+// Marks handlers as seen for a kind, and for the source of its default, which is the kind that it
+// inherits from. Nothing under either will then ask about them.
+internal fn Preferences.mark_seen_with_source(
   edit self,
-  offered: [Handler],
+  handlers: [Handler],
   action: Action,
   kind: Kind,
   lineage: [Kind],
 ) {
   claim identical(self, Preferences { ..old self, seen: @seen })
   claim every handler: Handler, purpose: Purpose {
-    is_shown = offered.has(handler) and (old self).choice_covers(action, kind, lineage, purpose)
-    @was_offered(handler, purpose) == (is_shown or (old self).was_offered(handler, purpose))
+    is_marked = handlers.has(handler) and (old self).choice_covers(action, kind, lineage, purpose)
+    @is_marked_seen(handler, purpose) == (is_marked or (old self).is_marked_seen(handler, purpose))
   }
 
-  if @nearest_with_default(action, lineage) is some(nearest) {
-    @mark_seen(offered, action, nearest)
-  }
+  if @nearest_with_default(action, lineage) is some(source) { @mark_seen(handlers, action, source) }
 
-  @mark_seen(offered, action, kind)
+  @mark_seen(handlers, action, kind)
 }
 
-internal fn Preferences.mark_seen(edit self, offered: [Handler], action: Action, kind: Kind) {
+// Marks handlers as seen for exactly this kind.
+internal fn Preferences.mark_seen(edit self, handlers: [Handler], action: Action, kind: Kind) {
   claim identical(self, Preferences { ..old self, seen: @seen })
   claim every handler: Handler, purpose: Purpose {
-    is_shown = offered.has(handler) and purpose == Purpose { action, kind }
-    @was_offered(handler, purpose) == (is_shown or (old self).was_offered(handler, purpose))
+    is_marked = handlers.has(handler) and purpose == Purpose { action, kind }
+    @is_marked_seen(handler, purpose) == (is_marked or (old self).is_marked_seen(handler, purpose))
   }
 
-  if offered.is_empty() { return }
-  @seen.get_or_insert(Purpose { action, kind }, Set()).extend(offered)
+  if handlers.is_empty() { return }
+  @seen.get_or_insert(Purpose { action, kind }, Set()).extend(handlers)
 }
 
 pub spec fn Preferences.is_blocked(
@@ -327,17 +326,19 @@ pub spec fn Preferences.choice_covers(
     and (purpose.kind == kind or @default_source(action, lineage) == purpose.kind)
 }
 
-pub spec fn Preferences.was_offered(self, handler: Handler, purpose: Purpose) -> Bool {
+// Whether a handler is marked as seen for exactly this action and kind.
+pub spec fn Preferences.is_marked_seen(self, handler: Handler, purpose: Purpose) -> Bool {
   @seen.get(purpose) is some(seen) and seen.has(handler)
 }
 
-pub spec fn Preferences.is_familiar(
+// A mark counts for its kind, and for all that falls under it.
+pub spec fn Preferences.counts_as_seen(
   self,
   handler: Handler,
   action: Action,
   lineage: [Kind],
 ) -> Bool {
-  any kind in lineage { @was_offered(handler, Purpose { action, kind }) }
+  any kind in lineage { @is_marked_seen(handler, Purpose { action, kind }) }
 }
 
 // Whether a rename has nothing left to do.

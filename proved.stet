@@ -347,7 +347,7 @@ spec fn respects_default(decision: Decision, item: Int, here: Situation, is_menu
   is_in_doubt = not here.is_usable(current) or any rival: Handler {
     rival != current
       and here.is_usable(rival)
-      and not preferences.is_familiar(rival, action, lineage)
+      and not preferences.counts_as_seen(rival, action, lineage)
   }
 
   if asks_about(decision, item) { return is_menu or is_in_doubt }
@@ -427,15 +427,15 @@ pub fn answer_has_no_side_effects(
   claim if succeeds {
     every option: Handler, purpose: Purpose {
       is_one_off = scope == :once and option == handler
-      is_shown = question.options.has(option) and any kind in question.kinds {
+      is_marked = question.options.has(option) and any kind in question.kinds {
         lineage = catalog.lineage(kind)
         (old preferences).choice_covers(question.action, kind, lineage, purpose)
           and not (is_one_off
             and (old preferences).default_source(question.action, lineage) is none)
       }
 
-      preferences.was_offered(option, purpose)
-        == (is_shown or (old preferences).was_offered(option, purpose))
+      preferences.is_marked_seen(option, purpose)
+        == (is_marked or (old preferences).is_marked_seen(option, purpose))
     }
   }
 
@@ -471,8 +471,8 @@ pub fn answer_hides_no_other_rival(
 
   claim every rival: Handler {
     if not is_related or not question.options.has(rival) {
-      preferences.is_familiar(rival, purpose.action, lineage)
-        == (old preferences).is_familiar(rival, purpose.action, lineage)
+      preferences.counts_as_seen(rival, purpose.action, lineage)
+        == (old preferences).counts_as_seen(rival, purpose.action, lineage)
     }
   }
 
@@ -495,12 +495,12 @@ pub fn one_off_pick_is_not_hidden(
   }
 
   claim if had_no_default {
-    preferences.is_familiar(pick, purpose.action, lineage)
-      == (old preferences).is_familiar(pick, purpose.action, lineage)
+    preferences.counts_as_seen(pick, purpose.action, lineage)
+      == (old preferences).counts_as_seen(pick, purpose.action, lineage)
   }
 
   claim if none_had_a_default {
-    preferences.was_offered(pick, purpose) == (old preferences).was_offered(pick, purpose)
+    preferences.is_marked_seen(pick, purpose) == (old preferences).is_marked_seen(pick, purpose)
   }
 
   // A kind with no default falls under none that has one, so it can't see what's recorded there.
@@ -513,7 +513,7 @@ pub fn one_off_pick_is_not_hidden(
   _ = answer(catalog, edit preferences, question, pick, :once)
 }
 
-// Once a handler has been on offer for a kind, it's never a new rival for it, whatever is
+// Once a question has been answered, none of its options is a new rival for its kinds, whatever is
 // installed. The exception is one that was picked just once, while the kind had no default.
 pub fn answered_rivals_are_not_new(
   catalog: Catalog,
@@ -538,7 +538,7 @@ pub fn answered_rivals_are_not_new(
   decision = resolve(later, preferences, question.action, selection)
   lineage = later.lineage(kind)
   prove every option in question.options {
-    preferences.is_familiar(option, question.action, lineage)
+    preferences.counts_as_seen(option, question.action, lineage)
       or (had_no_default and reply == :ordinary(option, :once))
   }
 
@@ -571,11 +571,11 @@ pub fn setting_a_default_has_no_side_effects(
 
   claim if succeeds {
     every option: Handler, purpose: Purpose {
-      is_shown =
+      is_marked =
         here.is_usable(option) and (old preferences).choice_covers(action, kind, lineage, purpose)
 
-      preferences.was_offered(option, purpose)
-        == (is_shown or (old preferences).was_offered(option, purpose))
+      preferences.is_marked_seen(option, purpose)
+        == (is_marked or (old preferences).is_marked_seen(option, purpose))
     }
   }
 
@@ -732,9 +732,9 @@ pub fn broad_answer_forgets_nothing_else(
       }
 
     every option: Handler {
-      preferences.was_offered(option, purpose)
+      preferences.is_marked_seen(option, purpose)
         == ((is_reached and question.options.has(option))
-          or (old preferences).was_offered(option, purpose))
+          or (old preferences).is_marked_seen(option, purpose))
     }
   }
 
@@ -778,7 +778,7 @@ pub fn needless_rename_changes_nothing(
     or (any block: Block { (old preferences).was_copied(block, old_name) })
     or any purpose: Purpose {
       (old preferences.defaults).get(purpose) == old_name
-        or (old preferences).was_offered(old_name, purpose)
+        or (old preferences).is_marked_seen(old_name, purpose)
     }
 
   claim if old_name == new_name or not is_mentioned { identical(preferences, old preferences) }

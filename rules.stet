@@ -37,7 +37,7 @@ spec fn Situation.current(self) -> Handler? { @preferences.nearest_default(@acti
 pub spec fn Situation.is_new_rival(self, handler: Handler) -> Bool {
   @is_usable(handler)
     and @current() != handler
-    and not @preferences.is_familiar(handler, @action, @lineage)
+    and not @preferences.counts_as_seen(handler, @action, @lineage)
 }
 
 pub spec fn Situation.may_assign(self, handler: Handler, pick: Handler?, wants_menu: Bool) -> Bool {
