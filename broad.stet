@@ -6,7 +6,7 @@ import ./choices { Refusal, mark_options_seen, refusal_for }
 import ./decisions { Question }
 import ./names { Action, Handler, Kind, Purpose }
 import ./preferences { Preferences }
-import ./rules { Handover, is_narrower, situation }
+import ./rules { Handover, Marking, is_narrower, situation }
 import ./verdicts { candidates }
 
 // A default that a broad answer may keep or replace.
@@ -140,16 +140,7 @@ pub fn remember_answer(
   }
 
   claim if succeeds {
-    every option: Handler, purpose: Purpose {
-      is_reached = purpose == Purpose { action: plan.action, kind: covering }
-        or any kind in question.kinds {
-          (old preferences).choice_covers(question.action, kind, catalog.lineage(kind), purpose)
-        }
-
-      preferences.is_marked_seen(option, purpose)
-        == ((is_reached and question.options.has(option))
-          or (old preferences).is_marked_seen(option, purpose))
-    }
+    Marking { catalog, before: old preferences, question, covering }.results_in(preferences)
   }
 
   if refusal_for(catalog, preferences, question, handler) is some(refusal) { fail refusal }

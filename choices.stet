@@ -3,7 +3,7 @@ import ./catalog { Catalog }
 import ./decisions { Question }
 import ./names { Action, Handler, Kind, Purpose }
 import ./preferences { Preferences }
-import ./rules { situation }
+import ./rules { Marking, situation }
 import ./verdicts { candidates }
 
 // How long an answer holds: for this selection, or as the default for the question's kinds.
@@ -73,18 +73,8 @@ pub fn remember_answer(
   }
 
   claim if succeeds {
-    every option: Handler, purpose: Purpose {
-      is_one_off = scope == :once and option == handler
-      is_marked = question.options.has(option) and any kind in question.kinds {
-        lineage = catalog.lineage(kind)
-        (old preferences).choice_covers(question.action, kind, lineage, purpose)
-          and not (is_one_off
-            and (old preferences).default_source(question.action, lineage) is none)
-      }
-
-      preferences.is_marked_seen(option, purpose)
-        == (is_marked or (old preferences).is_marked_seen(option, purpose))
-    }
+    one_off_pick = if scope == :once { some(handler) } else { none }
+    Marking { catalog, before: old preferences, question, one_off_pick }.results_in(preferences)
   }
 
   if refusal_for(catalog, preferences, question, handler) is some(refusal) { fail refusal }
@@ -107,23 +97,21 @@ pub fn mark_options_seen(
   question: Question,
   one_off_pick: Handler? = none,
 ) {
+  spec marking = Marking { catalog, before: old preferences, question, one_off_pick }
+
   claim preferences.blocks == old preferences.blocks
   claim identical(preferences.defaults, old preferences.defaults)
-  claim every option: Handler, purpose: Purpose {
-    is_one_off = one_off_pick == option
-    is_marked = question.options.has(option) and any kind in question.kinds {
-      lineage = catalog.lineage(kind)
-      (old preferences).choice_covers(question.action, kind, lineage, purpose)
-        and not (is_one_off and (old preferences).default_source(question.action, lineage) is none)
-    }
-
-    preferences.is_marked_seen(option, purpose)
-      == (is_marked or (old preferences).is_marked_seen(option, purpose))
-  }
+  claim marking.results_in(preferences)
 
   // With no default, a one-off pick hasn't been turned down, so a later default has to face it.
   others = question.options.filter(option => one_off_pick != option)
-  for kind in question.kinds {
+  for at, kind in question.kinds {
+    invariant every option: Handler, purpose: Purpose {
+      preferences.is_marked_seen(option, purpose)
+        == ((old preferences).is_marked_seen(option, purpose)
+          or any done in question.kinds[..at] { marking.kind_marks(done, option, purpose) })
+    }
+
     lineage = catalog.lineage(kind)
     has_default = preferences.default_for(question.action, lineage) is not none
     seen = if has_default { question.options } else { others }

@@ -9,7 +9,7 @@ import ./opener {
   answer, answer_broadly, covering_kinds, narrower_defaults, offer, refresh, resolve, set_default,
 }
 import ./preferences { Block, Preferences }
-import ./rules { Handover, Situation, is_narrower, is_well_formed, situation }
+import ./rules { Handover, Marking, Situation, is_narrower, is_well_formed, situation }
 
 // Either sort of answer, for the claims that hold of both.
 pub type Reply = ordinary(Handler, Scope) | broad(Handler, Kind, Narrower)
@@ -425,18 +425,8 @@ pub fn answer_has_no_side_effects(
 ) {
   claim if fails { identical(preferences, old preferences) }
   claim if succeeds {
-    every option: Handler, purpose: Purpose {
-      is_one_off = scope == :once and option == handler
-      is_marked = question.options.has(option) and any kind in question.kinds {
-        lineage = catalog.lineage(kind)
-        (old preferences).choice_covers(question.action, kind, lineage, purpose)
-          and not (is_one_off
-            and (old preferences).default_source(question.action, lineage) is none)
-      }
-
-      preferences.is_marked_seen(option, purpose)
-        == (is_marked or (old preferences).is_marked_seen(option, purpose))
-    }
+    one_off_pick = if scope == :once { some(handler) } else { none }
+    Marking { catalog, before: old preferences, question, one_off_pick }.results_in(preferences)
   }
 
   claim every purpose: Purpose {
@@ -726,16 +716,7 @@ pub fn broad_answer_forgets_nothing_else(
   }
 
   claim if succeeds {
-    is_reached = purpose == Purpose { action: question.action, kind: covering }
-      or any asked in question.kinds {
-        (old preferences).choice_covers(question.action, asked, catalog.lineage(asked), purpose)
-      }
-
-    every option: Handler {
-      preferences.is_marked_seen(option, purpose)
-        == ((is_reached and question.options.has(option))
-          or (old preferences).is_marked_seen(option, purpose))
-    }
+    Marking { catalog, before: old preferences, question, covering }.results_in(preferences)
   }
 
   _ = answer_broadly(catalog, edit preferences, question, handler, covering, narrower)

@@ -120,6 +120,42 @@ pub spec fn is_well_formed(decision: Decision, item_count: Int) -> Bool {
   }
 }
 
+// An answer, as far as it bears on what's marked as seen, and the preferences that it starts from.
+pub spec data Marking {
+  catalog: Catalog,
+  before: Preferences,
+  question: Question,
+  one_off_pick: Handler? = none,  // Only a :once answer has this.
+  covering: Kind? = none,         // Only a broad answer has this.
+}
+
+// Each of the question's kinds marks the options, wherever a choice for that kind counts. The
+// exception is a one-off pick, if the kind has no default.
+pub spec fn Marking.kind_marks(self, kind: Kind, handler: Handler, purpose: Purpose) -> Bool {
+  lineage = @catalog.lineage(kind)
+  has_default = @before.default_source(@question.action, lineage) is not none
+  @question.options.has(handler)
+    and @before.choice_covers(@question.action, kind, lineage, purpose)
+    and (has_default or @one_off_pick != handler)
+}
+
+// A broad answer also marks the options for exactly its covering kind.
+spec fn Marking.covering_marks(self, handler: Handler, purpose: Purpose) -> Bool {
+  @question.options.has(handler)
+    and purpose.action == @question.action
+    and @covering == purpose.kind
+}
+
+// Whether these preferences have the earlier marks, the answer's, and no others.
+pub spec fn Marking.results_in(self, after: Preferences) -> Bool {
+  every handler: Handler, purpose: Purpose {
+    after.is_marked_seen(handler, purpose)
+      == (@before.is_marked_seen(handler, purpose)
+        or @covering_marks(handler, purpose)
+        or any kind in @question.kinds { @kind_marks(kind, handler, purpose) })
+  }
+}
+
 pub spec fn is_narrower(
   catalog: Catalog,
   preferences: Preferences,
