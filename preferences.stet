@@ -17,7 +17,9 @@ pub type Preferences {
   // listed too, so that they still lift it if a block in between is set again.
   copies: Map<Block, Set<Handler>> = Map(),
 }
-  claim every method except [block, unblock, rename_handler] { identical(@copies, old @copies) }
+  claim every method except [block, unblock, rename_handler, extend_copies, copy_blocks] {
+    identical(@copies, old @copies)
+  }
 
 // Only copies has a default, since older files lack it. So a file that has lost its blocks is
 // refused, and doesn't lift them.
@@ -132,6 +134,7 @@ pub fn Preferences.clear_default(edit self, action: Action, kind: Kind) -> ignor
 // Follows a handler to its new name, which takes the old one's place in the defaults and in what
 // has been seen. Its blocks then cover both names, since the catalog may still have the old one.
 pub fn Preferences.rename_handler(edit self, old_name: Handler, new_name: Handler) {
+  // Defaults and marks move to the new name.
   claim every purpose: Purpose {
     before = (old @defaults).get(purpose)
     @defaults.get(purpose) == if before == old_name { some(new_name) } else { before }
@@ -143,51 +146,68 @@ pub fn Preferences.rename_handler(edit self, old_name: Handler, new_name: Handle
     @is_marked_seen(handler, purpose) == (is_moved or is_kept)
   }
 
+  // Blocks are copied, and none is lost.
   claim every block: Block {
-    is_copy = block.handler == new_name and (old @blocks).has(Block { ..block, handler: old_name })
-    @blocks.has(block) == (is_copy or (old @blocks).has(block))
+    @blocks.has(block)
+      == ((old @blocks).has(block) or (old self).rename_sets(block, old_name, new_name))
   }
 
   claim every handler: Handler, action: Action, lineage: [Kind] {
-    is_copy = handler == new_name and (old self).is_blocked(old_name, action, lineage)
+    is_carried_over = handler == new_name and (old self).is_blocked(old_name, action, lineage)
     @is_blocked(handler, action, lineage)
-      == (is_copy or (old self).is_blocked(handler, action, lineage))
+      == (is_carried_over or (old self).is_blocked(handler, action, lineage))
   }
 
+  // Whatever had reached the old name reaches the new one, unless the rename sets it again.
   claim old_name == new_name or every block: Block, name: Handler {
-    is_set_again =
-      block.handler == new_name and (old @blocks).has(Block { ..block, handler: old_name })
     reached_old_name = (block.handler == old_name and (old @blocks).has(block))
       or (old self).was_copied(block, old_name)
     @was_copied(block, name)
-      == (not is_set_again
+      == (not (old self).rename_sets(block, old_name, new_name)
         and ((name == new_name and reached_old_name) or (old self).was_copied(block, name)))
   }
 
+  // Doing it again would change nothing.
   claim @is_renamed(old_name, new_name)
   claim if (old self).is_renamed(old_name, new_name) { identical(self, old self) }
 
   if old_name == new_name { return }
+  @move_defaults(old_name, new_name)
+  @move_seen(old_name, new_name)
+  @extend_copies(old_name, new_name)
+  @copy_blocks(old_name, new_name)
 
+  // Without this, the claim about is_blocked takes a much longer search.
+  prove every block in old @blocks {
+    block.handler != old_name or @blocks.has(Block { ..block, handler: new_name })
+  }
+}
+
+fn Preferences.move_defaults(edit self, old_name: Handler, new_name: Handler) {
   for _, edit handler in @defaults {
     if handler == old_name { handler = new_name }
   }
+}
 
+fn Preferences.move_seen(edit self, old_name: Handler, new_name: Handler) {
   for _, edit handlers in @seen {
     invariant every handler: Handler, purpose: Purpose {
       is_moved = handler == new_name and (old self).is_marked_seen(old_name, purpose)
-      was_seen = (old self).is_marked_seen(handler, purpose)
+      was_marked = (old self).is_marked_seen(handler, purpose)
       @is_marked_seen(handler, purpose)
         == if _rest.has(purpose) {
-          was_seen
+          was_marked
         } else {
-          is_moved or (was_seen and handler != old_name)
+          is_moved or (was_marked and handler != old_name)
         }
     }
 
     if handlers.swap_remove(old_name) { handlers.add(new_name) }
   }
+}
 
+// A block that had been copied to the old name has now reached the new one too.
+fn Preferences.extend_copies(edit self, old_name: Handler, new_name: Handler) {
   for _, edit names in @copies {
     invariant every block: Block, name: Handler {
       is_added =
@@ -199,33 +219,33 @@ pub fn Preferences.rename_handler(edit self, old_name: Handler, new_name: Handle
 
     if names.has(old_name) { names.add(new_name) }
   }
+}
 
-  spec before = self
-  originals = @blocks.filter(block => block.handler == old_name)
-  for at, block in originals {
+// Copies the old name's blocks to the new name, and records that they were copied.
+fn Preferences.copy_blocks(edit self, old_name: Handler, new_name: Handler) {
+  proved require old_name != new_name
+
+  old_blocks = @blocks.filter(block => block.handler == old_name)
+  for at, block in old_blocks {
     invariant every other: Block, name: Handler {
-      is_set_again =
-        other.handler == new_name and originals[..at].has(Block { ..other, handler: old_name })
-      is_added = name == new_name and originals[..at].has(other)
-      @was_copied(other, name)
-        == (not is_set_again and (is_added or before.was_copied(other, name)))
+      is_set =
+        other.handler == new_name and old_blocks[..at].has(Block { ..other, handler: old_name })
+      is_added = name == new_name and old_blocks[..at].has(other)
+      @blocks.has(other) == (is_set or (old @blocks).has(other))
+        and @was_copied(other, name)
+          == (not is_set and (is_added or (old self).was_copied(other, name)))
     }
 
-    invariant every done in originals[..at] { not @copies.has(Block { ..done, handler: new_name }) }
+    invariant every done in old_blocks[..at] {
+      not @copies.has(Block { ..done, handler: new_name })
+    }
+
     invariant if (old self).is_renamed(old_name, new_name) { identical(@copies, old @copies) }
 
+    // If the new name already has this block, calling `block` is what sets it again, so that
+    // lifting its own earlier copies no longer lifts it.
     @block(Block { ..block, handler: new_name })
     @copies.get_or_insert(block, Set()).add(new_name)
-  }
-
-  prove every block in old @blocks {
-    @blocks.has(block)
-      and (block.handler != old_name or @blocks.has(Block { ..block, handler: new_name }))
-  }
-
-  prove every block in @blocks {
-    (old @blocks).has(block)
-      or (block.handler == new_name and (old @blocks).has(Block { ..block, handler: old_name }))
   }
 }
 
@@ -295,6 +315,7 @@ pub spec fn Preferences.was_copied(self, block: Block, name: Handler) -> Bool {
   @copies.get(block) is some(names) and names.has(name)
 }
 
+// Whether a block is a copy of an original, through any number of renames.
 pub spec fn Preferences.is_copy(self, block: Block, original: Block) -> Bool {
   block == Block { ..original, handler: block.handler } and @was_copied(original, block.handler)
 }
@@ -339,6 +360,16 @@ pub spec fn Preferences.counts_as_seen(
   lineage: [Kind],
 ) -> Bool {
   any kind in lineage { @is_marked_seen(handler, Purpose { action, kind }) }
+}
+
+// Whether a rename sets this block, by copying the old name's onto it. It may be there already.
+pub spec fn Preferences.rename_sets(
+  self,
+  block: Block,
+  old_name: Handler,
+  new_name: Handler,
+) -> Bool {
+  block.handler == new_name and @blocks.has(Block { ..block, handler: old_name })
 }
 
 // Whether a rename has nothing left to do.
