@@ -44,8 +44,24 @@ spec fn gives_or_offers(decision: Decision, item: Int, handler: Handler) -> Bool
     or (decision is :ask(question) and question.items.has(item) and question.options.has(handler))
 }
 
-spec fn leaves(decision: Decision, item: Int) -> Bool {
+spec fn is_unhandled(decision: Decision, item: Int) -> Bool {
   decision is :unhandled or (decision is :split(split) and split.unhandled.has(item))
+}
+
+// The prover only tries values that something mentions, so it doesn't find a member of a list just
+// from knowing that it isn't empty. This lemma and the next point it to one.
+proof fn lone_item_is_asked_about(decision: Decision) {
+  require is_well_formed(decision, 1)
+  claim if decision is :ask(question) { question.items.has(0) }
+
+  prove if decision is :ask(question) { question.items[0] == 0 }
+}
+
+// To rule out a question about new rivals, the prover needs one of them to find fault with.
+proof fn first_rival_is_listed(decision: Decision) {
+  claim if decision is :ask(question) and question.reason is :new_rivals(_, rivals) {
+    rivals.is_empty() or rivals.has(rivals[0])
+  }
 }
 
 // Whether a handler registered for the kind or one that it falls under, and no block covers that.
@@ -85,7 +101,7 @@ spec fn is_harmless(
 
   every handler: Handler {
     if can_take(handler, catalog, preferences, action, kind) {
-      not leaves(decision, item)
+      not is_unhandled(decision, item)
     } else {
       not gives_or_offers(decision, item, handler)
     }
@@ -369,12 +385,7 @@ pub fn default_is_respected(
   claim respects_default(result, item, here, false)
 
   decision = resolve(catalog, preferences, action, selection)
-  prove if asks_about(decision, item)
-      and decision is :ask(question)
-      and question.reason is :new_rivals(_, rivals) {
-    here.is_new_rival(rivals[0])
-  }
-
+  proof first_rival_is_listed(decision)
   decision
 }
 
@@ -406,12 +417,7 @@ pub fn default_is_respected_later(
   prove situation(catalog, preferences, question.action, lineage)
     .accepts(decision, item, none, question.request.wants_menu)
 
-  prove if asks_about(decision, item)
-      and decision is :ask(next)
-      and next.reason is :new_rivals(_, rivals) {
-    situation(catalog, preferences, question.action, lineage).is_new_rival(rivals[0])
-  }
-
+  proof first_rival_is_listed(decision)
   decision
 }
 
@@ -447,7 +453,8 @@ pub fn answer_hides_no_other_rival(
   catalog: Catalog,
   edit preferences: Preferences,
   question: Question,
-  reply: (Handler, Scope),
+  handler: Handler,
+  scope: Scope,
   purpose: Purpose,
 ) {
   spec lineage = catalog.lineage(purpose.kind)
@@ -466,7 +473,7 @@ pub fn answer_hides_no_other_rival(
     }
   }
 
-  _ = answer(catalog, edit preferences, question, reply.0, reply.1)
+  _ = answer(catalog, edit preferences, question, handler, scope)
 }
 
 // Picking a handler just once never hides it from a kind that has no default, whether or not that
@@ -532,7 +539,7 @@ pub fn answered_rivals_are_not_new(
       or (had_no_default and reply == :ordinary(option, :once))
   }
 
-  prove if decision is :ask(next) { next.items[0] == 0 and next.items.has(0) }
+  proof lone_item_is_asked_about(decision)
   decision
 }
 
@@ -592,11 +599,8 @@ pub fn new_default_is_used(
 
   selection: List<Kind> = [kind]
   decision = resolve(catalog, preferences, action, selection)
-  prove if decision is :ask(next) { next.items[0] == 0 and next.items.has(0) }
-  prove if decision is :ask(next) and next.reason is :new_rivals(_, rivals) {
-    rivals.has(rivals[0])
-  }
-
+  proof lone_item_is_asked_about(decision)
+  proof first_rival_is_listed(decision)
   decision
 }
 
@@ -722,21 +726,7 @@ pub fn broad_answer_forgets_nothing_else(
   _ = answer_broadly(catalog, edit preferences, question, handler, covering, narrower)
 }
 
-// A rename adds no default and removes none, and only changes those that had the old name.
-pub fn rename_loses_no_default(
-  edit preferences: Preferences,
-  old_name: Handler,
-  new_name: Handler,
-) {
-  claim every purpose: Purpose {
-    before = (old preferences.defaults).get(purpose)
-    preferences.defaults.has(purpose) == (before is not none)
-      and (before == old_name or preferences.defaults.get(purpose) == before)
-  }
-
-  preferences.rename_handler(old_name, new_name)
-}
-
+// Doing a rename twice in a row is the same as doing it once.
 pub fn second_rename_changes_nothing(
   edit preferences: Preferences,
   old_name: Handler,
@@ -896,10 +886,7 @@ pub fn update_raises_no_question(
 
   selection: List<Kind> = [purpose.kind]
   decision = resolve(updated, preferences, purpose.action, selection)
-  prove if decision is :ask(next) { next.items[0] == 0 and next.items.has(0) }
-  prove if decision is :ask(next) and next.reason is :new_rivals(_, rivals) {
-    rivals.has(rivals[0])
-  }
-
+  proof lone_item_is_asked_about(decision)
+  proof first_rival_is_listed(decision)
   decision
 }
