@@ -78,7 +78,6 @@ test "replacing leaves a default only where the pick is blocked" {
 test "a kind that would follow its other parent gets a default of its own" {
   var viewer = Viewer.new()
   viewer.declare("svg", ["text", "image"])
-  viewer.register("Notes", "text")
   viewer.set("text", "Notes")
   question = question_in(viewer.open(["svg"]))
   expect question.reason == :new_rivals("Notes", ["Gallery", "Paint"])
@@ -93,7 +92,6 @@ test "a kind that inherited a replaced default doesn't fall to a third handler" 
   viewer.declare("xml", ["text"])
   viewer.declare("csv", ["text"])
   viewer.declare("svg", ["xml", "image"])
-  viewer.register("Notes", "text")
   viewer.register("Code", "text")
   viewer.set("image", "Gallery")
   viewer.set("xml", "Code")
@@ -134,7 +132,6 @@ test "exceptions are judged with every kind cleared, even if one would make anot
   var viewer = Viewer.new()
   viewer.declare("svg", ["text", "image"])
   viewer.declare("svgz", ["svg"])
-  viewer.register("Notes", "text")
   viewer.set("text", "Notes")
   selection: List<Kind> = each(["svg", "svgz"], ["svgz", "svg"])
   viewer.answer(viewer.menu(selection), "Paint", "image", :keep)
@@ -149,7 +146,7 @@ test "options are seen for the covering kind, and not for the kind that it was i
   viewer.register("Zoom", "*")
   viewer.answer(question_in(viewer.open(["png"])), "Paint", "image", each(Narrower.all))
   expect viewer.open(["gif"]) is :handler("Paint")
-  expect question_in(viewer.open(["text"])).reason == :new_rivals("Hex", ["Zoom"])
+  expect question_in(viewer.open(["zip"])).reason == :new_rivals("Hex", ["Zoom"])
 }
 
 test "an answer about a kind that was never declared can cover everything" {

@@ -1,14 +1,13 @@
 // What the tests in this folder share. They use the package as another program would.
-import opener { Catalog, Decision, Question }
+import opener { Catalog, Decision, Kind, Question }
 
 // Two handlers can view any image, and one can view text.
 pub fn installed() -> Catalog {
   var catalog = Catalog.new()
-  catalog.add_parent("png", "image")
-  catalog.add_parent("gif", "image")
-  catalog.register("gallery", "view", "image")
-  catalog.register("paint", "view", "image")
-  catalog.register("notes", "view", "text")
+  for kind in [Kind("png"), "gif", "jpeg"] { catalog.add_parent(kind, "image") }
+  catalog.register("Gallery", "view", "image")
+  catalog.register("Paint", "view", "image")
+  catalog.register("Notes", "view", "text")
   catalog
 }
 

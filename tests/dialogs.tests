@@ -4,41 +4,41 @@ import ./desk { installed, question_in }
 
 test "an option's covering kinds go as far up as it's registered" {
   var catalog = installed()
-  catalog.register("hex", "view", any_kind)
-  catalog.register("crush", "view", "png")
-  catalog.register("crush", "edit", "image")
+  catalog.register("Hex", "view", any_kind)
+  catalog.register("Crush", "view", "png")
+  catalog.register("Crush", "edit", "image")
   preferences = Preferences.new()
   question = question_in(resolve(catalog, preferences, "view", ["png"]))
-  expect covering_kinds(catalog, preferences, question, "hex") == ["png", "image", any_kind]
-  expect covering_kinds(catalog, preferences, question, "paint") == ["png", "image"]
-  expect covering_kinds(catalog, preferences, question, "crush") == ["png"]
+  expect covering_kinds(catalog, preferences, question, "Hex") == ["png", "image", any_kind]
+  expect covering_kinds(catalog, preferences, question, "Paint") == ["png", "image"]
+  expect covering_kinds(catalog, preferences, question, "Crush") == ["png"]
 }
 
 test "covering kinds cover all of a question's kinds, in the order of the first one's lineage" {
   var catalog = installed()
-  catalog.register("hex", "view", any_kind)
+  catalog.register("Hex", "view", any_kind)
   catalog.add_parent("svg", "text")
   catalog.add_parent("svg", "image")
   catalog.add_parent("xpm", "image")
   catalog.add_parent("xpm", "text")
   preferences = Preferences.new()
   svg_first = question_in(offer(catalog, preferences, "view", ["svg", "xpm"]))
-  expect covering_kinds(catalog, preferences, svg_first, "hex") == ["text", "image", any_kind]
+  expect covering_kinds(catalog, preferences, svg_first, "Hex") == ["text", "image", any_kind]
 
   xpm_first = question_in(offer(catalog, preferences, "view", ["xpm", "svg"]))
-  expect covering_kinds(catalog, preferences, xpm_first, "hex") == ["image", "text", any_kind]
+  expect covering_kinds(catalog, preferences, xpm_first, "Hex") == ["image", "text", any_kind]
 
   mixed = question_in(offer(catalog, preferences, "view", ["svg", "image", "png"]))
-  expect covering_kinds(catalog, preferences, mixed, "hex") == ["image", any_kind]
+  expect covering_kinds(catalog, preferences, mixed, "Hex") == ["image", any_kind]
 }
 
 test "a handler that an ordinary answer would refuse has no covering kinds" {
   var catalog = installed(), preferences = Preferences.new()
   question = question_in(resolve(catalog, preferences, "view", ["png", "gif"]))
-  catalog.register("zoom", "view", "image")
-  catalog.unregister("paint")
-  preferences.block(Block { handler: "gallery", kind: "gif" })
-  expect covering_kinds(catalog, preferences, question, each("zoom", "paint", "gallery")) == []
+  catalog.register("Zoom", "view", "image")
+  catalog.unregister("Paint")
+  preferences.block(Block { handler: "Gallery", kind: "gif" })
+  expect covering_kinds(catalog, preferences, question, each("Zoom", "Paint", "Gallery")) == []
 }
 
 // Lists a kind's narrower defaults, for a question about a PNG.
@@ -46,22 +46,22 @@ fn defaults_under(kind: Kind) -> Text {
   var catalog = installed(), preferences = Preferences.new()
   question = question_in(resolve(catalog, preferences, "view", ["png"]))
   catalog.add_parent("apng", "png")
-  catalog.register("paint", "edit", "image")
-  set_default(catalog, edit preferences, "edit", "gif", "paint")
-  set_default(catalog, edit preferences, "view", "text", "notes")
-  set_default(catalog, edit preferences, "view", "png", "gallery")
-  set_default(catalog, edit preferences, "view", "image", "paint")
-  set_default(catalog, edit preferences, "view", "gif", "gallery")
-  set_default(catalog, edit preferences, "view", "apng", "paint")
+  catalog.register("Paint", "edit", "image")
+  set_default(catalog, edit preferences, "edit", "gif", "Paint")
+  set_default(catalog, edit preferences, "view", "text", "Notes")
+  set_default(catalog, edit preferences, "view", "png", "Gallery")
+  set_default(catalog, edit preferences, "view", "image", "Paint")
+  set_default(catalog, edit preferences, "view", "gif", "Gallery")
+  set_default(catalog, edit preferences, "view", "apng", "Paint")
   opener.narrower_defaults(catalog, preferences, question, kind)
     .map(narrower => "{narrower.kind}: {narrower.handler}")
     .join(", ")
 }
 
 test defaults_under {
-  "*"       => "apng: paint, gif: gallery, image: paint, text: notes"
-  "image"   => "apng: paint, gif: gallery"
-  "png"     => "apng: paint"
+  "*"       => "apng: Paint, gif: Gallery, image: Paint, text: Notes"
+  "image"   => "apng: Paint, gif: Gallery"
+  "png"     => "apng: Paint"
   "gif"     => ""
   "mystery" => ""
 }

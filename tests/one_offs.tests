@@ -104,7 +104,6 @@ test "after a rename, a one-off pick is still unseen, and one that was turned do
 
 test "a one-off pick of the only option leaves nothing to save" {
   var viewer = Viewer.new()
-  viewer.register("Notes", "text")
   expect viewer.choose(viewer.menu(["text"]), "Notes", :once) is :handler("Notes")
   expect json.encode(viewer.preferences) == json.encode(Preferences.new())
 }

@@ -37,7 +37,6 @@ test "defaults follow a handler to its new name, for every action" {
 
 test "the new name has been seen only where the old one was" {
   var viewer = Viewer.new()
-  viewer.register("Notes", "text")
   viewer.set("text", "Notes")
   viewer.set("image", "Gallery")
   viewer.register("Paint", "text")

@@ -3,28 +3,28 @@ import opener { Block, Catalog, Handler, Preferences, Purpose, resolve, set_defa
 import ./desk { installed, question_in }
 
 // People's files look like this, so later versions have to go on reading it.
-const saved: Text = `{"blocks":[{"handler":"adware","kind":"*"},`
-  + `{"handler":"notes","action":"view","kind":"png"}],`
-  + `"defaults":[[{"action":"view","kind":"image"},"paint"]],`
-  + `"seen":[[{"action":"view","kind":"image"},["gallery","paint"]]]}`
+const saved: Text = `{"blocks":[{"handler":"Adware","kind":"*"},`
+  + `{"handler":"Notes","action":"view","kind":"png"}],`
+  + `"defaults":[[{"action":"view","kind":"image"},"Paint"]],`
+  + `"seen":[[{"action":"view","kind":"image"},["Gallery","Paint"]]]}`
 
 test "preferences are written as JSON" {
   var preferences = Preferences.new()
-  preferences.block(Block { handler: "adware" })
-  preferences.block(Block { handler: "notes", action: "view", kind: "png" })
-  set_default(installed(), edit preferences, "view", "image", "paint")
+  preferences.block(Block { handler: "Adware" })
+  preferences.block(Block { handler: "Notes", action: "view", kind: "png" })
+  set_default(installed(), edit preferences, "view", "image", "Paint")
   expect json.encode(preferences) == saved
 }
 
 test "defaults, blocks and seen rivals survive a restart" {
   preferences = json.decode_saved<Preferences>(saved)
   var catalog = installed()
-  catalog.register("adware", "view", "png")
-  expect resolve(catalog, preferences, "view", ["png"]) is :handler("paint")
+  catalog.register("Adware", "view", "png")
+  expect resolve(catalog, preferences, "view", ["png"]) is :handler("Paint")
 
-  catalog.register("zoom", "view", "png")
+  catalog.register("Zoom", "view", "png")
   question = question_in(resolve(catalog, preferences, "view", ["png"]))
-  expect question.reason == :new_rivals("paint", ["zoom"])
+  expect question.reason == :new_rivals("Paint", ["Zoom"])
 }
 
 test "a copied block is saved with the names that it has reached" {

@@ -1,17 +1,11 @@
 // A shorthand for tests that follow one person through several steps.
 import opener { Catalog, Decision, Handler, Kind, Narrower, Preferences, Question, Scope }
-import ./desk { question_in }
+import ./desk { installed, question_in }
 
 // Someone who only ever views things.
 pub data Viewer { catalog: Catalog = Catalog.new(), preferences: Preferences = Preferences.new() }
 
-pub fn Viewer.new() -> Viewer {
-  var viewer = Viewer {}
-  for kind in [Kind("png"), "gif", "jpeg"] { viewer.declare(kind, ["image"]) }
-  viewer.register("Gallery", "image")
-  viewer.register("Paint", "image")
-  viewer
-}
+pub fn Viewer.new() -> Viewer { Viewer { catalog: installed() } }
 
 pub fn Viewer.declare(edit self, kind: Kind, parents: [Kind]) {
   for parent in parents { @catalog.add_parent(kind, parent) }
