@@ -7,18 +7,18 @@ test "one answer settles all images, and so does one more when a viewer is insta
   var viewer = Viewer.new()
   first = question_in(viewer.open(["png"]))
   expect viewer.covering_kinds(first, "Paint") == ["png", "image"]
-  expect viewer.answer(first, "Paint", "image", :keep) is :handler("Paint")
+  expect viewer.answer_broadly(first, "Paint", "image", :keep) is :handler("Paint")
   expect viewer.defaults() == "image: Paint"
   expect viewer.open(["png", "gif", "jpeg"]) is :handler("Paint")
 
   viewer.register("Zoom", "image")
   second = question_in(viewer.open(["gif"]))
   expect second.reason == :new_rivals("Paint", ["Zoom"])
-  viewer.answer(second, "Zoom", "image", :keep)
+  viewer.answer_broadly(second, "Zoom", "image", :keep)
   expect viewer.defaults() == "image: Zoom"
   expect viewer.open(["png", "gif", "jpeg"]) is :handler("Zoom")
 
-  viewer.preferences = json.decode_saved<Preferences>(json.encode(viewer.preferences))
+  viewer.restart()
   expect viewer.open(["png", "gif", "jpeg"]) is :handler("Zoom")
 }
 
@@ -28,18 +28,23 @@ test "the ordinary refusals come first, then a kind that isn't covering, and non
   viewer.register("Crush", "png")
   question = question_in(viewer.open(["png"]))
   narrower = each(Narrower.all)
-  expect viewer.answer(question, "Crush", "image", narrower) fails NotCovering { kind: "image" }
-  expect viewer.answer(question, "Hex", "gif", narrower) fails NotCovering { kind: "gif" }
-  expect viewer.answer(question, "Zoom", "image", narrower) fails :not_offered("Zoom")
+  expect viewer.answer_broadly(question, "Crush", "image", narrower) fails NotCovering {
+    kind: "image",
+  }
+
+  expect viewer.answer_broadly(question, "Hex", "gif", narrower) fails NotCovering { kind: "gif" }
+  expect viewer.answer_broadly(question, "Zoom", "image", narrower) fails :not_offered("Zoom")
 
   viewer.catalog.unregister("Paint")
   viewer.register("Paint", "png")
-  expect viewer.answer(question, "Paint", "image", narrower) fails NotCovering { kind: "image" }
+  expect viewer.answer_broadly(question, "Paint", "image", narrower) fails NotCovering {
+    kind: "image",
+  }
 
   block = Block { handler: "Gallery", kind: "png" }
   viewer.preferences.block(block)
   expect viewer.covering_kinds(question, "Gallery") == []
-  expect viewer.answer(question, "Gallery", "image", narrower) fails :unavailable("Gallery")
+  expect viewer.answer_broadly(question, "Gallery", "image", narrower) fails :unavailable("Gallery")
 
   expect viewer.preferences.unblock(block)
   expect json.encode(viewer.preferences) == json.encode(Preferences.new())
@@ -57,7 +62,7 @@ test "keeping leaves the narrower defaults, but the question's kind follows the 
   var viewer = with_a_default_for_each_format()
   question = viewer.menu(["png"])
   expect viewer.defaults_under(question, "image") == "gif: Gallery, jpeg: Paint"
-  viewer.answer(question, "Paint", "image", :keep)
+  viewer.answer_broadly(question, "Paint", "image", :keep)
   expect viewer.defaults() == "gif: Gallery, image: Paint, jpeg: Paint"
 
   viewer.set("image", "Gallery")
@@ -69,7 +74,7 @@ test "replacing leaves a default only where the pick is blocked" {
   viewer.preferences.block(Block { handler: "Paint", kind: "gif" })
   question = viewer.menu(["png"])
   expect viewer.defaults_under(question, "image") == "gif: Gallery, jpeg: Paint"
-  viewer.answer(question, "Paint", "image", :replace)
+  viewer.answer_broadly(question, "Paint", "image", :replace)
   expect viewer.defaults() == "gif: Gallery, image: Paint"
   expect viewer.open(["png", "gif", "jpeg"]) is :split(split)
     and split.assigned.into_list() == [("Paint", [0, 2]), ("Gallery", [1])]
@@ -81,7 +86,7 @@ test "a kind that would follow its other parent gets a default of its own" {
   viewer.set("text", "Notes")
   question = question_in(viewer.open(["svg"]))
   expect question.reason == :new_rivals("Notes", ["Gallery", "Paint"])
-  viewer.answer(question, "Paint", "image", :keep)
+  viewer.answer_broadly(question, "Paint", "image", :keep)
   expect viewer.defaults() == "image: Paint, svg: Paint, text: Notes"
   expect viewer.open(["svg"]) is :handler("Paint")
   expect viewer.open(["text"]) is :handler("Notes")
@@ -96,7 +101,7 @@ test "a kind that inherited a replaced default doesn't fall to a third handler" 
   viewer.set("image", "Gallery")
   viewer.set("xml", "Code")
   viewer.set("csv", "Code")
-  viewer.answer(question_in(viewer.open(["text"])), "Notes", "text", :replace)
+  viewer.answer_broadly(question_in(viewer.open(["text"])), "Notes", "text", :replace)
   expect viewer.defaults() == "image: Gallery, text: Notes, xml: Notes"
   expect viewer.open(["svg"]) is :handler("Notes")
 }
@@ -104,7 +109,7 @@ test "a kind that inherited a replaced default doesn't fall to a third handler" 
 test "a handler that wasn't shown is still a new rival" {
   var viewer = Viewer.new()
   viewer.register("Loop", "gif")
-  viewer.answer(question_in(viewer.open(["png"])), "Paint", "image", :keep)
+  viewer.answer_broadly(question_in(viewer.open(["png"])), "Paint", "image", :keep)
   expect viewer.open(["jpeg"]) is :handler("Paint")
 
   question = question_in(viewer.open(["gif"]))
@@ -119,10 +124,9 @@ test "waiting items inherit the new default at once, and answered ones keep thei
   first = question_in(viewer.open(["gif", "png", "jpeg"]))
   expect first.kinds == ["gif"]
 
-  second =
-    question_in(opener.answer(viewer.catalog, edit viewer.preferences, first, "Loop", :always))
+  second = question_in(viewer.answer(first, "Loop", :always))
   expect second.kinds == ["png"]
-  expect viewer.answer(second, "Paint", "image", :replace) is :split(split)
+  expect viewer.answer_broadly(second, "Paint", "image", :replace) is :split(split)
     and split.assigned.into_list() == [("Loop", [0]), ("Paint", [1, 2])]
   expect viewer.defaults() == "image: Paint"
   expect viewer.open(["gif"]) is :handler("Paint")
@@ -134,7 +138,7 @@ test "exceptions are judged with every kind cleared, even if one would make anot
   viewer.declare("svgz", ["svg"])
   viewer.set("text", "Notes")
   selection: List<Kind> = each(["svg", "svgz"], ["svgz", "svg"])
-  viewer.answer(viewer.menu(selection), "Paint", "image", :keep)
+  viewer.answer_broadly(viewer.menu(selection), "Paint", "image", :keep)
   expect viewer.defaults() == "image: Paint, svg: Paint, svgz: Paint, text: Notes"
 }
 
@@ -144,7 +148,7 @@ test "options are seen for the covering kind, and not for the kind that it was i
   viewer.set("*", "Hex")
   viewer.set("png", "Gallery")
   viewer.register("Zoom", "*")
-  viewer.answer(question_in(viewer.open(["png"])), "Paint", "image", each(Narrower.all))
+  viewer.answer_broadly(question_in(viewer.open(["png"])), "Paint", "image", each(Narrower.all))
   expect viewer.open(["gif"]) is :handler("Paint")
   expect question_in(viewer.open(["zip"])).reason == :new_rivals("Hex", ["Zoom"])
 }
@@ -152,16 +156,16 @@ test "options are seen for the covering kind, and not for the kind that it was i
 test "an answer about a kind that was never declared can cover everything" {
   var viewer = with_a_default_for_each_format()
   viewer.register("Hex", "*")
-  viewer.answer(viewer.menu(["mystery"]), "Hex", "*", :replace)
+  viewer.answer_broadly(viewer.menu(["mystery"]), "Hex", "*", :replace)
   expect viewer.defaults() == "*: Hex"
 }
 
 test "with questions open in two windows, replacing goes by the defaults as they are by then" {
   var viewer = Viewer.new()
   older = question_in(viewer.open(["png"]))
-  viewer.answer(question_in(viewer.open(["gif"])), "Gallery", "gif", :keep)
+  viewer.answer_broadly(question_in(viewer.open(["gif"])), "Gallery", "gif", :keep)
   expect viewer.defaults_under(older, "image") == "gif: Gallery"
-  viewer.answer(older, "Paint", "image", :replace)
+  viewer.answer_broadly(older, "Paint", "image", :replace)
   expect viewer.defaults() == "image: Paint"
 }
 
@@ -169,7 +173,7 @@ test "a kind that comes to inherit a pick that's blocked for it is asked about" 
   var viewer = with_a_default_for_each_format()
   viewer.declare("animation", ["gif"])
   viewer.preferences.block(Block { handler: "Paint", kind: "animation" })
-  viewer.answer(viewer.menu(["png"]), "Paint", "image", :replace)
+  viewer.answer_broadly(viewer.menu(["png"]), "Paint", "image", :replace)
   question = question_in(viewer.open(["animation"]))
   expect question.reason == :unavailable("Paint") and question.options == ["Gallery"]
 }
@@ -182,7 +186,7 @@ test "replacing stays within its action" {
   question = question_in(opener.resolve(viewer.catalog, viewer.preferences, "edit", ["png"]))
   expect viewer.defaults_under(question, "image") == ""
 
-  viewer.answer(question, "Paint", "image", :replace)
+  viewer.answer_broadly(question, "Paint", "image", :replace)
   expect viewer.preferences.defaults.into_list() == [
     (Purpose { action: "view", kind: "png" }, "Gallery"),
     (Purpose { action: "edit", kind: "image" }, "Paint"),

@@ -1,4 +1,3 @@
-import json
 import opener { Block, Catalog, Preferences, answer, any_kind, resolve, set_default }
 import ./desk { installed, question_in }
 import ./viewer { Viewer }
@@ -149,7 +148,7 @@ test "a question that's closed without an answer comes back, even after a restar
     question = question_in(viewer.open(["png"]))
     expect question.reason == :new_rivals("Paint", ["Zoom"])
     expect question.options == ["Paint", "Gallery", "Zoom"]
-    viewer.preferences = json.decode_saved<Preferences>(json.encode(viewer.preferences))
+    viewer.restart()
   }
 }
 

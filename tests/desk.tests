@@ -1,5 +1,6 @@
 // What the tests in this folder share. They use the package as another program would.
-import opener { Catalog, Decision, Kind, Question }
+import json
+import opener { Catalog, Decision, Kind, Preferences, Question }
 
 // Two handlers can view any image, and one can view text.
 pub fn installed() -> Catalog {
@@ -9,6 +10,11 @@ pub fn installed() -> Catalog {
   catalog.register("Paint", "view", "image")
   catalog.register("Notes", "view", "text")
   catalog
+}
+
+// Saves preferences and loads them again, as a host would across a restart.
+pub fn reloaded(preferences: Preferences) -> Preferences {
+  json.decode_saved<Preferences>(json.encode(preferences))
 }
 
 pub fn question_in(decision: Decision) -> Question {

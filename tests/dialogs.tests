@@ -1,6 +1,7 @@
 // The lists that a dialog shows in order to offer a broad answer.
 import opener { Block, Kind, Preferences, any_kind, covering_kinds, offer, resolve, set_default }
 import ./desk { installed, question_in }
+import ./viewer { Viewer }
 
 test "an option's covering kinds go as far up as it's registered" {
   var catalog = installed()
@@ -42,23 +43,21 @@ test "a handler that an ordinary answer would refuse has no covering kinds" {
 }
 
 // Lists a kind's narrower defaults, for a question about a PNG.
-fn defaults_under(kind: Kind) -> Text {
-  var catalog = installed(), preferences = Preferences.new()
-  question = question_in(resolve(catalog, preferences, "view", ["png"]))
-  catalog.add_parent("apng", "png")
-  catalog.register("Paint", "edit", "image")
-  set_default(catalog, edit preferences, "edit", "gif", "Paint")
-  set_default(catalog, edit preferences, "view", "text", "Notes")
-  set_default(catalog, edit preferences, "view", "png", "Gallery")
-  set_default(catalog, edit preferences, "view", "image", "Paint")
-  set_default(catalog, edit preferences, "view", "gif", "Gallery")
-  set_default(catalog, edit preferences, "view", "apng", "Paint")
-  opener.narrower_defaults(catalog, preferences, question, kind)
-    .map(narrower => "{narrower.kind}: {narrower.handler}")
-    .join(", ")
+fn listed_under(kind: Kind) -> Text {
+  var viewer = Viewer.new()
+  question = question_in(viewer.open(["png"]))
+  viewer.declare("apng", ["png"])
+  viewer.catalog.register("Paint", "edit", "image")
+  set_default(viewer.catalog, edit viewer.preferences, "edit", "gif", "Paint")
+  viewer.set("text", "Notes")
+  viewer.set("png", "Gallery")
+  viewer.set("image", "Paint")
+  viewer.set("gif", "Gallery")
+  viewer.set("apng", "Paint")
+  viewer.defaults_under(question, kind)
 }
 
-test defaults_under {
+test listed_under {
   "*"       => "apng: Paint, gif: Gallery, image: Paint, text: Notes"
   "image"   => "apng: Paint, gif: Gallery"
   "png"     => "apng: Paint"

@@ -4,25 +4,12 @@ import opener { Block, Handler, Preferences }
 import ./desk { question_in }
 import ./viewer { Viewer }
 
-fn update(edit viewer: Viewer, old_name: Handler, new_name: Handler) {
-  viewer.catalog.unregister(old_name)
-  viewer.register(new_name, "image")
-  viewer.preferences.rename_handler(old_name, new_name)
-}
-
 // Paint was blocked for everything, and has been updated to Studio.
 fn with_studio_blocked() -> Viewer {
   var viewer = Viewer.new()
   viewer.preferences.block(Block { handler: "Paint" })
-  update(edit viewer, "Paint", "Studio")
+  viewer.update("Paint", "Studio")
   viewer
-}
-
-// Each test that calls this runs with a restart there, and without one.
-fn maybe_restart(edit viewer: Viewer) {
-  if each(true, false) {
-    viewer.preferences = json.decode_saved<Preferences>(json.encode(viewer.preferences))
-  }
 }
 
 fn blocks(viewer: Viewer) -> Text {
@@ -31,7 +18,7 @@ fn blocks(viewer: Viewer) -> Text {
 
 test "a lifted block stays lifted when the rename is repeated, or the update is rolled back" {
   var viewer = with_studio_blocked()
-  maybe_restart(edit viewer)
+  viewer.maybe_restart()
   expect blocks(viewer) == "Paint *, Studio *"
   expect viewer.preferences.unblock(Block { handler: "Studio" })
   expect blocks(viewer) == ""
@@ -39,7 +26,7 @@ test "a lifted block stays lifted when the rename is repeated, or the update is 
   viewer.set("image", "Studio")
   viewer.preferences.rename_handler("Paint", "Studio")
   expect viewer.open(["png"]) is :handler("Studio")
-  update(edit viewer, "Studio", "Paint")
+  viewer.update("Studio", "Paint")
   expect viewer.open(["png"]) is :handler("Paint")
 }
 
@@ -47,9 +34,9 @@ test "lifting goes back through two renames, and leaves the handler's other bloc
   var viewer = Viewer.new()
   viewer.preferences.block(Block { handler: "Paint", kind: "png" })
   viewer.preferences.block(Block { handler: "Paint", kind: "gif" })
-  update(edit viewer, "Paint", "Studio")
-  update(edit viewer, "Studio", "Canvas")
-  maybe_restart(edit viewer)
+  viewer.update("Paint", "Studio")
+  viewer.update("Studio", "Canvas")
+  viewer.maybe_restart()
   viewer.preferences.unblock(Block { handler: "Canvas", kind: "png" })
   expect blocks(viewer) == "Canvas gif, Paint gif, Studio gif"
   expect question_in(viewer.open(["png"])).options == ["Canvas", "Gallery"]
@@ -62,9 +49,8 @@ test "lifting an original leaves its copy" {
   viewer.preferences.rename_handler("Paint", "Studio")
   expect viewer.open(["png"]) is :handler("Gallery")
 
-  viewer.catalog.unregister("Paint")
-  viewer.register("Studio", "image")
-  maybe_restart(edit viewer)
+  viewer.reinstall("Paint", "Studio")
+  viewer.maybe_restart()
   viewer.preferences.unblock(Block { handler: "Paint" })
   expect blocks(viewer) == "Studio *"
   expect viewer.open(["png"]) is :handler("Gallery")
@@ -74,7 +60,7 @@ test "an original that I set again isn't lifted with its copy" {
   var viewer = with_studio_blocked()
   viewer.register("Paint", "image")
   viewer.preferences.block(Block { handler: "Paint" })
-  maybe_restart(edit viewer)
+  viewer.maybe_restart()
   viewer.preferences.unblock(Block { handler: "Studio" })
   expect blocks(viewer) == "Paint *"
   expect question_in(viewer.open(["png"])).options == ["Gallery", "Studio"]
@@ -84,9 +70,9 @@ test "an original that a rename copies onto isn't lifted with its earlier copy" 
   var viewer = Viewer.new()
   viewer.preferences.block(Block { handler: "Paint" })
   viewer.preferences.block(Block { handler: "Gallery" })
-  update(edit viewer, "Paint", "Studio")
-  update(edit viewer, "Gallery", "Paint")
-  maybe_restart(edit viewer)
+  viewer.update("Paint", "Studio")
+  viewer.update("Gallery", "Paint")
+  viewer.maybe_restart()
   viewer.preferences.unblock(Block { handler: "Studio" })
   expect blocks(viewer) == "Gallery *, Paint *"
   expect viewer.open(["png"]) is :handler("Studio")
@@ -115,16 +101,16 @@ test "a copy that I set again still lifts its original" {
 
 test "lifting passes over a block that was set again, to one before it that wasn't" {
   var viewer = with_studio_blocked()
-  update(edit viewer, "Studio", "Canvas")
+  viewer.update("Studio", "Canvas")
   viewer.preferences.block(Block { handler: "Studio" })
-  maybe_restart(edit viewer)
+  viewer.maybe_restart()
   viewer.preferences.unblock(Block { handler: "Canvas" })
   expect blocks(viewer) == "Studio *"
 }
 
 test "after a rollback, it's the first name's block that lifts both" {
   var viewer = with_studio_blocked()
-  update(edit viewer, "Studio", "Paint")
+  viewer.update("Studio", "Paint")
   (lifted, left) = each(("Paint", ""), ("Studio", "Paint *"))
   viewer.preferences.unblock(Block { handler: Handler(lifted) })
   expect blocks(viewer) == left
@@ -132,7 +118,7 @@ test "after a rollback, it's the first name's block that lifts both" {
 
 test "repeating two renames in order keeps the chain, and repeating just the first breaks it" {
   var viewer = with_studio_blocked()
-  update(edit viewer, "Studio", "Canvas")
+  viewer.update("Studio", "Canvas")
   viewer.preferences.rename_handler("Paint", "Studio")
   is_whole = each(true, false)
   if is_whole { viewer.preferences.rename_handler("Studio", "Canvas") }
@@ -143,7 +129,7 @@ test "repeating two renames in order keeps the chain, and repeating just the fir
 test "a block stays on a freed name until the host lifts it, which leaves the former holder's" {
   var viewer = with_studio_blocked()
   viewer.set("image", "Gallery")
-  update(edit viewer, "Gallery", "Paint")
+  viewer.update("Gallery", "Paint")
   expect viewer.open(["png"]) is :unhandled
 
   viewer.preferences.unblock(Block { handler: "Paint" })

@@ -53,9 +53,9 @@ test "a handler that a menu left out hasn't been seen" {
 
 test "an item is unhandled, with no more questions, if its pick is gone and nothing is left" {
   var viewer = Viewer.new()
-  second = question_in(viewer.choose(viewer.menu(["text", "png"]), "Notes", :once))
+  second = question_in(viewer.answer(viewer.menu(["text", "png"]), "Notes", :once))
   viewer.catalog.unregister("Notes")
-  expect viewer.choose(second, "Paint", :once) is :split(split)
+  expect viewer.answer(second, "Paint", :once) is :split(split)
     and split.assigned.into_list() == [("Paint", [1])]
     and split.unhandled == [0]
 }

@@ -3,6 +3,7 @@
 import json
 import opener { Action, Block, Catalog, Decision, Handler, Kind, Preferences, Question, Scope }
 import random
+import ./desk { reloaded }
 
 const actions: List<Action> = ["view", "edit"]
 const handlers: List<Handler> = ["a", "b", "c", "d"]
@@ -431,9 +432,7 @@ fn World.unblock(edit self, block: Block) {
   expect @preferences.blocks == @model.blocks
 }
 
-fn World.restart(edit self) {
-  @preferences = json.decode_saved<Preferences>(json.encode(@preferences))
-}
+fn World.restart(edit self) { @preferences = reloaded(@preferences) }
 
 fn World.rename(edit self, old_name: Handler, new_name: Handler) {
   @preferences.rename_handler(old_name, new_name)

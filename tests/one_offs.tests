@@ -16,24 +16,22 @@ fn office() -> Viewer {
 
 test "a handler that was picked once is asked about when its kind gets a default" {
   var viewer = office()
-  viewer.choose(question_in(viewer.open(["docx"])), "Writer", :once)
-  viewer.choose(question_in(viewer.open(["zip"])), "Archive", :always)
-  if each(false, true) {
-    viewer.preferences = json.decode_saved<Preferences>(json.encode(viewer.preferences))
-  }
+  viewer.answer(question_in(viewer.open(["docx"])), "Writer", :once)
+  viewer.answer(question_in(viewer.open(["zip"])), "Archive", :always)
+  viewer.maybe_restart()
 
   question = question_in(viewer.open(["docx"]))
   expect question.reason == :new_rivals("Archive", ["Writer"])
   expect question.options == ["Archive", "Writer", "Unzip"]
 
   // There's a default now, so this pick does count as seen.
-  expect viewer.choose(question, "Writer", :once) is :handler("Writer")
+  expect viewer.answer(question, "Writer", :once) is :handler("Writer")
   expect viewer.open(["docx"]) is :handler("Archive")
 }
 
 test "a rival that was turned down in a one-off answer isn't asked about" {
   var viewer = office()
-  viewer.choose(question_in(viewer.open(["docx"])), "Archive", :once)
+  viewer.answer(question_in(viewer.open(["docx"])), "Archive", :once)
   viewer.set("zip", "Archive")
   expect viewer.open(["docx"]) is :handler("Archive")
 }
@@ -46,7 +44,7 @@ test "a one-off pick is seen for a question's kinds that have a default, and not
   menu = viewer.menu(["docx", "text"])
   expect menu.options == ["Writer"]
 
-  viewer.choose(menu, "Writer", :once)
+  viewer.answer(menu, "Writer", :once)
   viewer.set("zip", "Archive")
   expect viewer.open(["text"]) is :handler("Notes")
   expect question_in(viewer.open(["docx"])).reason == :new_rivals("Archive", ["Writer"])
@@ -56,14 +54,14 @@ test "it's the defaults at the moment of the answer that count, and not those at
   var gained = office()
   without_default = question_in(gained.open(["docx"]))
   gained.set("zip", "Archive")
-  gained.choose(without_default, "Writer", :once)
+  gained.answer(without_default, "Writer", :once)
   expect gained.open(["docx"]) is :handler("Archive")
 
   var lost = office()
   lost.set("zip", "Archive")
   with_default = question_in(lost.open(["docx"]))
   lost.preferences.clear_default("view", "zip")
-  lost.choose(with_default, "Writer", :once)
+  lost.answer(with_default, "Writer", :once)
   lost.set("zip", "Archive")
   expect question_in(lost.open(["docx"])).reason == :new_rivals("Archive", ["Writer"])
 }
@@ -72,15 +70,15 @@ test "a default that's unavailable is still a default, so a one-off pick counts 
   var viewer = office()
   viewer.set("zip", "Archive")
   viewer.preferences.block(Block { handler: "Archive" })
-  viewer.choose(question_in(viewer.open(["docx"])), "Writer", :once)
+  viewer.answer(question_in(viewer.open(["docx"])), "Writer", :once)
   viewer.preferences.unblock(Block { handler: "Archive" })
   expect viewer.open(["docx"]) is :handler("Archive")
 }
 
 test "a handler that had been seen stays seen, though it's then picked once" {
   var viewer = office()
-  viewer.choose(question_in(viewer.open(["docx"])), "Unzip", :once)
-  viewer.choose(question_in(viewer.open(["docx"])), "Writer", :once)
+  viewer.answer(question_in(viewer.open(["docx"])), "Unzip", :once)
+  viewer.answer(question_in(viewer.open(["docx"])), "Writer", :once)
   viewer.set("zip", "Archive")
   expect viewer.open(["docx"]) is :handler("Archive")
 }
@@ -88,7 +86,7 @@ test "a handler that had been seen stays seen, though it's then picked once" {
 // Paint becomes Studio after a one-off answer, and is only installed once there's a default.
 fn renamed_after_picking(pick: Handler) -> Viewer {
   var viewer = Viewer.new()
-  viewer.choose(question_in(viewer.open(["png"])), pick, :once)
+  viewer.answer(question_in(viewer.open(["png"])), pick, :once)
   viewer.catalog.unregister("Paint")
   viewer.preferences.rename_handler("Paint", "Studio")
   viewer.set("image", "Gallery")
@@ -104,6 +102,6 @@ test "after a rename, a one-off pick is still unseen, and one that was turned do
 
 test "a one-off pick of the only option leaves nothing to save" {
   var viewer = Viewer.new()
-  expect viewer.choose(viewer.menu(["text"]), "Notes", :once) is :handler("Notes")
+  expect viewer.answer(viewer.menu(["text"]), "Notes", :once) is :handler("Notes")
   expect json.encode(viewer.preferences) == json.encode(Preferences.new())
 }

@@ -1,18 +1,7 @@
 import json
-import opener { Block, Decision, Handler, Kind, Preferences, Purpose, Question }
+import opener { Block, Handler, Preferences, Purpose }
 import ./desk { question_in }
 import ./viewer { Viewer }
-
-// The catalog's half of an update. These are the kinds that Paint could view.
-fn install_studio(edit viewer: Viewer, kinds: [Kind]) {
-  viewer.catalog.unregister("Paint")
-  for kind in kinds { viewer.register("Studio", kind) }
-}
-
-fn update_to_studio(edit viewer: Viewer, kinds: [Kind]) {
-  install_studio(edit viewer, kinds)
-  viewer.preferences.rename_handler("Paint", "Studio")
-}
 
 test "defaults follow a handler to its new name, for every action" {
   var viewer = Viewer.new()
@@ -20,11 +9,9 @@ test "defaults follow a handler to its new name, for every action" {
   viewer.set("image", "Paint")
   viewer.set("gif", "Gallery")
   opener.set_default(viewer.catalog, edit viewer.preferences, "edit", "png", "Paint")
-  update_to_studio(edit viewer, ["image"])
+  viewer.update("Paint", "Studio")
   viewer.catalog.register("Studio", "edit", "image")
-  if each(false, true) {
-    viewer.preferences = json.decode_saved<Preferences>(json.encode(viewer.preferences))
-  }
+  viewer.maybe_restart()
 
   expect viewer.preferences.defaults.into_list() == [
     (Purpose { action: "view", kind: "image" }, "Studio"),
@@ -40,7 +27,8 @@ test "the new name has been seen only where the old one was" {
   viewer.set("text", "Notes")
   viewer.set("image", "Gallery")
   viewer.register("Paint", "text")
-  update_to_studio(edit viewer, ["image", "text"])
+  viewer.update("Paint", "Studio")
+  viewer.register("Studio", "text")
   expect viewer.open(["png"]) is :handler("Gallery")
 
   question = question_in(viewer.open(["text"]))
@@ -51,7 +39,7 @@ test "the new name has been seen only where the old one was" {
 test "a new name that's already known keeps its defaults, and stays seen" {
   var viewer = Viewer.new()
   viewer.set("png", "Gallery")
-  install_studio(edit viewer, ["image"])
+  viewer.reinstall("Paint", "Studio")
   viewer.set("gif", "Gallery")
   viewer.set("jpeg", "Studio")
   viewer.preferences.rename_handler("Paint", "Studio")
@@ -63,7 +51,7 @@ test "a new name that's already known keeps its defaults, and stays seen" {
 test "an old name that comes back is an unseen rival" {
   var viewer = Viewer.new()
   viewer.set("image", "Paint")
-  update_to_studio(edit viewer, ["image"])
+  viewer.update("Paint", "Studio")
   viewer.register("Paint", "image")
   question = question_in(viewer.open(["png"]))
   expect question.reason == :new_rivals("Studio", ["Paint"])
@@ -86,17 +74,13 @@ test "renaming to the same name, or from one that's never mentioned, changes not
   }
 }
 
-fn answer(edit viewer: Viewer, question: Question, handler: Handler) -> Decision {
-  opener.answer(viewer.catalog, edit viewer.preferences, question, handler, :always)
-}
-
 test "a question that's open isn't rewritten, and has to be refreshed" {
   var viewer = Viewer.new()
   question = question_in(viewer.open(["png"]))
   expect question.options == ["Gallery", "Paint"]
-  update_to_studio(edit viewer, ["image"])
-  expect answer(edit viewer, question, "Paint") fails :unavailable("Paint")
-  expect answer(edit viewer, question, "Studio") fails :not_offered("Studio")
+  viewer.update("Paint", "Studio")
+  expect viewer.answer(question, "Paint", :always) fails :unavailable("Paint")
+  expect viewer.answer(question, "Studio", :always) fails :not_offered("Studio")
 
   refreshed = question_in(opener.refresh(viewer.catalog, viewer.preferences, question))
   expect refreshed.options == ["Gallery", "Studio"]
@@ -105,8 +89,8 @@ test "a question that's open isn't rewritten, and has to be refreshed" {
 test "answering a question from before a rename doesn't count the new name as seen" {
   var viewer = Viewer.new()
   question = question_in(viewer.open(["png"]))
-  update_to_studio(edit viewer, ["image"])
-  expect answer(edit viewer, question, "Gallery") is :handler("Gallery")
+  viewer.update("Paint", "Studio")
+  expect viewer.answer(question, "Gallery", :always) is :handler("Gallery")
   expect question_in(viewer.open(["png"])).reason == :new_rivals("Gallery", ["Studio"])
 }
 
@@ -114,9 +98,9 @@ test "an open question's earlier pick keeps the old name, so it's asked about ag
   var viewer = Viewer.new()
   viewer.register("Loop", "gif")
   first = question_in(viewer.open(["png", "gif"]))
-  second = question_in(answer(edit viewer, first, "Paint"))
-  update_to_studio(edit viewer, ["image"])
-  again = question_in(answer(edit viewer, second, "Loop"))
+  second = question_in(viewer.answer(first, "Paint", :always))
+  viewer.update("Paint", "Studio")
+  again = question_in(viewer.answer(second, "Loop", :always))
   expect again.items == [0] and again.reason == :unavailable("Paint")
   expect again.options == ["Studio", "Gallery"]
 }
@@ -127,7 +111,7 @@ test "the catalog may be updated after the rename" {
   viewer.preferences.rename_handler("Paint", "Studio")
   expect question_in(viewer.open(["png"])).reason == :unavailable("Studio")
 
-  install_studio(edit viewer, ["image"])
+  viewer.reinstall("Paint", "Studio")
   expect viewer.open(["png"]) is :handler("Studio")
 }
 
@@ -138,9 +122,9 @@ test "a blocked handler stays blocked under both names, all through an update" {
   viewer.preferences.block(Block { handler: "Paint", action: "view", kind: "gif" })
   viewer.preferences.rename_handler("Paint", "Studio")
   expect viewer.menu(["gif"]).options == ["Gallery"]
-  expect answer(edit viewer, earlier, "Paint") fails :unavailable("Paint")
+  expect viewer.answer(earlier, "Paint", :always) fails :unavailable("Paint")
 
-  install_studio(edit viewer, ["image"])
+  viewer.reinstall("Paint", "Studio")
   question = question_in(viewer.open(["gif"]))
   expect question.reason == :unavailable("Studio") and question.options == ["Gallery"]
   expect viewer.open(["png"]) is :handler("Studio")
@@ -149,7 +133,7 @@ test "a blocked handler stays blocked under both names, all through an update" {
 test "a copied block beats a default that the new name already had, until it's lifted" {
   var viewer = Viewer.new()
   viewer.preferences.block(Block { handler: "Paint" })
-  install_studio(edit viewer, ["image"])
+  viewer.reinstall("Paint", "Studio")
   viewer.set("png", "Studio")
   viewer.preferences.rename_handler("Paint", "Studio")
   expect question_in(viewer.open(["png"])).reason == :unavailable("Studio")

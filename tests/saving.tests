@@ -1,6 +1,6 @@
 import json
 import opener { Block, Catalog, Handler, Preferences, Purpose, resolve, set_default }
-import ./desk { installed, question_in }
+import ./desk { installed, question_in, reloaded }
 
 // People's files look like this, so later versions have to go on reading it.
 const saved: Text = `{"blocks":[{"handler":"Adware","kind":"*"},`
@@ -51,10 +51,9 @@ test "any names read back as they were" (blocks: List<Block>, defaults: List<(Pu
   }
 
   for block in blocks { preferences.block(block) }
-  text = json.encode(preferences)
-  restored = json.decode_saved<Preferences>(text)
+  restored = reloaded(preferences)
   expect restored.blocks == preferences.blocks and restored.defaults == preferences.defaults
-  expect json.encode(restored) == text
+  expect json.encode(restored) == json.encode(preferences)
 }
 
 test "a damaged file is refused, and isn't read as having no blocks" {
