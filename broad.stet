@@ -29,23 +29,32 @@ pub fn covering_kinds(
   catalog: Catalog,
   preferences: Preferences,
   question: Question,
-  handler: Handler,
+  pick: Handler,
 ) -> List<Kind> {
   claim every kind: Kind {
     result.has(kind)
-      == (question.options.has(handler)
-        and situation(catalog, preferences, question.action, catalog.lineage(kind))
-          .is_usable(handler)
+      == (question.options.has(pick)
+        and situation(catalog, preferences, question.action, catalog.lineage(kind)).is_usable(pick)
         and every asked in question.kinds {
           catalog.falls_under(asked, kind)
             and situation(catalog, preferences, question.action, catalog.lineage(asked))
-              .is_usable(handler)
+              .is_usable(pick)
         })
   }
 
-  if refusal_for(catalog, preferences, question, handler) is not none { return [] }
+  if refusal_for(catalog, preferences, question, pick) is not none { return [] }
+  covering_kinds_if_accepted(catalog, preferences, question, pick)
+}
+
+// The covering kinds of a pick that's already known not to be refused.
+fn covering_kinds_if_accepted(
+  catalog: Catalog,
+  preferences: Preferences,
+  question: Question,
+  pick: Handler,
+) -> List<Kind> {
   shared_lineage(catalog, question.kinds)
-    .filter(kind => candidates(catalog, preferences, question.action, kind).has(handler))
+    .filter(kind => candidates(catalog, preferences, question.action, kind).has(pick))
 }
 
 // Returns what all of these kinds equal or fall under, in the order of the first one's lineage.
@@ -72,10 +81,10 @@ pub fn narrower_defaults(
   catalog: Catalog,
   preferences: Preferences,
   question: Question,
-  broader: Kind,
+  covering: Kind,
 ) -> List<NarrowerDefault> {
   claim every other: NarrowerDefault {
-    result.has(other) == is_narrower(catalog, preferences, question, broader, other)
+    result.has(other) == is_narrower(catalog, preferences, question, covering, other)
   }
 
   asked = Set.of(question.kinds)
@@ -83,34 +92,34 @@ pub fn narrower_defaults(
   for purpose, handler in preferences.defaults {
     invariant every other: NarrowerDefault {
       is_done = not _rest.has(Purpose { action: question.action, kind: other.kind })
-      found.has(other) == (is_done and is_narrower(catalog, preferences, question, broader, other))
+      found.has(other) == (is_done and is_narrower(catalog, preferences, question, covering, other))
     }
 
     kind = purpose.kind
-    if purpose.action != question.action or kind == broader or asked.has(kind) { continue }
-    if catalog.lineage(kind).has(broader) { found.push(NarrowerDefault { kind, handler }) }
+    if purpose.action != question.action or kind == covering or asked.has(kind) { continue }
+    if catalog.lineage(kind).has(covering) { found.push(NarrowerDefault { kind, handler }) }
   }
 
-  found.sorted_by(narrower => narrower.kind)
+  found.sorted_by(other => other.kind)
 }
 
-pub fn remember_answer(
+pub fn remember_broad_answer(
   catalog: Catalog,
   edit preferences: Preferences,
   question: Question,
-  handler: Handler,
+  pick: Handler,
   covering: Kind,
   narrower: Narrower,
 ) fails Refusal | NotCovering {
   spec plan = Handover {
     before: old preferences.defaults,
     action: question.action,
-    pick: handler,
+    pick,
     covering,
-    giving_way: kinds_giving_way(catalog, old preferences, question, handler, covering, narrower),
+    giving_way: kinds_giving_way(catalog, old preferences, question, pick, covering, narrower),
   }
 
-  claim succeeds == covering_kinds(catalog, old preferences, question, handler).has(covering)
+  claim succeeds == covering_kinds(catalog, old preferences, question, pick).has(covering)
   claim if fails { identical(preferences, old preferences) }
   claim preferences.blocks == old preferences.blocks
   claim if succeeds { plan.may_leave(preferences.defaults) }
@@ -134,7 +143,7 @@ pub fn remember_answer(
       if catalog.lineage(kind) returns lineage {
         now = preferences.nearest_default(action, lineage)
         now == (old preferences).nearest_default(action, lineage)
-          or (now == handler and action == plan.action and catalog.falls_under(kind, covering))
+          or (now == pick and action == plan.action and catalog.falls_under(kind, covering))
       }
     }
   }
@@ -143,15 +152,15 @@ pub fn remember_answer(
     Marking { catalog, before: old preferences, question, covering }.results_in(preferences)
   }
 
-  if refusal_for(catalog, preferences, question, handler) is some(refusal) { fail refusal }
-  if not covering_kinds(catalog, preferences, question, handler).has(covering) {
+  if refusal_for(catalog, preferences, question, pick) is some(refusal) { fail refusal }
+  if not covering_kinds_if_accepted(catalog, preferences, question, pick).has(covering) {
     fail NotCovering { kind: covering }
   }
 
-  giving_way = kinds_giving_way(catalog, preferences, question, handler, covering, narrower)
+  giving_way = kinds_giving_way(catalog, preferences, question, pick, covering, narrower)
   mark_options_seen(catalog, edit preferences, question)
   preferences.mark_seen(question.options, question.action, covering)
-  hand_over(catalog, edit preferences, question.action, handler, covering, giving_way)
+  hand_over(catalog, edit preferences, question.action, pick, covering, giving_way)
   prove every kind: Kind, middle: Kind {
     if catalog.falls_under(kind, middle) and giving_way.has(middle) {
       catalog.falls_under(kind, covering)
@@ -164,7 +173,7 @@ pub fn remember_answer(
     if catalog.lineage(kind) returns lineage {
       now = preferences.nearest_default(action, lineage)
       now == (old preferences).nearest_default(action, lineage)
-        or (now == handler and action == plan.action and catalog.falls_under(kind, covering))
+        or (now == pick and action == plan.action and catalog.falls_under(kind, covering))
     }
   } by {
     no_third_handler(plan, old preferences, preferences, action, catalog.lineage(kind))
@@ -175,20 +184,15 @@ fn kinds_giving_way(
   catalog: Catalog,
   preferences: Preferences,
   question: Question,
-  handler: Handler,
+  pick: Handler,
   covering: Kind,
   narrower: Narrower,
 ) -> Set<Kind> {
-  claim every kind in result {
-    kind != covering and (question.kinds.has(kind) or catalog.falls_under(kind, covering))
-  }
-
-  claim every kind in question.kinds { kind == covering or result.has(kind) }
   claim every kind: Kind {
     is_replaced = narrower == :replace
       and preferences.defaults.has(Purpose { action: question.action, kind })
       and catalog.falls_under(kind, covering)
-      and not preferences.is_blocked(handler, question.action, catalog.lineage(kind))
+      and not preferences.is_blocked(pick, question.action, catalog.lineage(kind))
 
     result.has(kind) == (kind != covering and (question.kinds.has(kind) or is_replaced))
   }
@@ -210,12 +214,12 @@ fn kinds_giving_way(
   for at, other in others {
     invariant every kind: Kind {
       is_replaced = (any i in 0..at { others[i].kind == kind })
-        and not preferences.is_blocked(handler, question.action, catalog.lineage(kind))
+        and not preferences.is_blocked(pick, question.action, catalog.lineage(kind))
       kinds.has(kind) == (is_replaced or (kind != covering and question.kinds.has(kind)))
     }
 
     blocked = preferences.blocked_for(question.action, catalog.lineage(other.kind))
-    if not blocked.has(handler) { kinds.add(other.kind) }
+    if not blocked.has(pick) { kinds.add(other.kind) }
   }
 
   kinds
@@ -253,7 +257,7 @@ fn hand_over(
       == any heir in catalog.kinds_with_parents() { plan.needs_own(kind, catalog.lineage(heir)) }
   }
 
-  preferences.set_default(action, covering, pick)
+  preferences.store_default(action, covering, pick)
   spec uncleared = preferences.defaults
   for kind in giving_way {
     invariant every purpose: Purpose {
@@ -300,7 +304,7 @@ fn hand_over(
         == if is_done { some(pick) } else { cleared.defaults.get(purpose) }
     }
 
-    preferences.set_default(action, kind, pick)
+    preferences.store_default(action, kind, pick)
   }
 
   prove leaves(plan, preferences.defaults, exceptions)
@@ -313,19 +317,20 @@ fn hand_over(
   }
 }
 
-// Returns each cleared kind with an heir that now gets another handler. Its heirs are itself, and
-// the kinds that would inherit from it if every cleared kind had a default.
+// With the defaults of the kinds that give way cleared, returns each of them with an heir that now
+// gets another handler. Its heirs are itself, and the kinds that would inherit from it if they all
+// had a default.
 fn needing_own_default(
   catalog: Catalog,
   preferences: Preferences,
   action: Action,
-  cleared: Set<Kind>,
-  handler: Handler,
+  giving_way: Set<Kind>,
+  pick: Handler,
 ) -> Set<Kind> {
-  claim every kind in result { cleared.has(kind) }
+  claim every kind in result { giving_way.has(kind) }
   claim every kind: Kind {
     result.has(kind) == any heir in catalog.kinds_with_parents() {
-      strays(preferences, action, cleared, handler, kind, catalog.lineage(heir))
+      strays(preferences, action, giving_way, pick, kind, catalog.lineage(heir))
     }
   }
 
@@ -336,8 +341,8 @@ fn needing_own_default(
         strays(
           preferences,
           action,
-          cleared,
-          handler,
+          giving_way,
+          pick,
           kind,
           catalog.lineage(catalog.kinds_with_parents()[i]),
         )
@@ -346,10 +351,10 @@ fn needing_own_default(
 
     lineage = catalog.lineage(heir)
     source = lineage.first_where(kind => {
-      cleared.has(kind) or preferences.defaults.has(Purpose { action, kind })
+      giving_way.has(kind) or preferences.defaults.has(Purpose { action, kind })
     }) else continue
 
-    if cleared.has(source) and preferences.default_for(action, lineage) != handler {
+    if giving_way.has(source) and preferences.default_for(action, lineage) != pick {
       found.add(source)
     }
   }

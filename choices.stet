@@ -85,7 +85,7 @@ pub fn remember_answer(
     if scope == :once { handler } else { none },
   )
   if scope == :always {
-    for kind in question.kinds { preferences.set_default(question.action, kind, handler) }
+    for kind in question.kinds { preferences.store_default(question.action, kind, handler) }
   }
 }
 
@@ -153,5 +153,5 @@ pub fn set_default(
   options = candidates(catalog, preferences, action, kind)
   if not options.has(handler) { fail :unavailable(handler) }
   preferences.mark_seen_with_source(options.keys(), action, kind, catalog.lineage(kind))
-  preferences.set_default(action, kind, handler)
+  preferences.store_default(action, kind, handler)
 }

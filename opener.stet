@@ -102,7 +102,7 @@ pub fn answer_broadly(
   covering: Kind,
   narrower: Narrower,
 ) -> Decision fails Refusal | NotCovering {
-  broad.remember_answer(catalog, edit preferences, question, handler, covering, narrower)
+  broad.remember_broad_answer(catalog, edit preferences, question, handler, covering, narrower)
   decide(catalog, preferences, question.request_after(handler))
 }
 

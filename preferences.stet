@@ -114,7 +114,8 @@ internal fn Preferences.blocked_for(self, action: Action, lineage: [Kind]) -> Se
   blocked
 }
 
-internal fn Preferences.set_default(edit self, action: Action, kind: Kind, handler: Handler) {
+// This checks nothing and marks nothing as seen, so the caller has to have done both.
+internal fn Preferences.store_default(edit self, action: Action, kind: Kind, handler: Handler) {
   @defaults[Purpose { action, kind }] = handler
 }
 

@@ -160,12 +160,12 @@ pub spec fn is_narrower(
   catalog: Catalog,
   preferences: Preferences,
   question: Question,
-  broader: Kind,
+  covering: Kind,
   other: NarrowerDefault,
 ) -> Bool {
   preferences.defaults.get(Purpose { action: question.action, kind: other.kind }) == other.handler
-    and other.kind != broader
-    and catalog.falls_under(other.kind, broader)
+    and other.kind != covering
+    and catalog.falls_under(other.kind, covering)
     and not question.kinds.has(other.kind)
 }
 

@@ -19,17 +19,17 @@ spec fn leaves(plan: Handover, after: Map<Purpose, Handler>, exceptions: Set<Kin
 spec fn strays(
   preferences: Preferences,
   action: Action,
-  cleared: Set<Kind>,
-  handler: Handler,
+  giving_way: Set<Kind>,
+  pick: Handler,
   source: Kind,
   lineage: [Kind],
 ) -> Bool {
   at = lineage.find_where(
-    kind => cleared.has(kind) or preferences.defaults.has(Purpose { action, kind })
+    kind => giving_way.has(kind) or preferences.defaults.has(Purpose { action, kind })
   ) else return false
   lineage[at] == source
-    and cleared.has(source)
-    and preferences.nearest_default(action, lineage) != handler
+    and giving_way.has(source)
+    and preferences.nearest_default(action, lineage) != pick
 }
 
 proof fn strays_need_own(plan: Handover, cleared: Preferences, kind: Kind, lineage: [Kind]) {
