@@ -55,7 +55,20 @@ data Model {
   blocks: List<Block> = [],
   settings: List<Setting> = [],  // All that there have ever been, oldest first.
   defaults: List<Fact> = [],     // The newest is first.
-  shown: List<Fact> = [],
+  seen: List<Fact> = [],
+}
+
+fn Model.makes_cycle(self, kind: Kind, parent: Kind) -> Bool { @lineages[parent].has(kind) }
+
+fn Model.add_parent(edit self, kind: Kind, parent: Kind) {
+  @links.push_unique(Link { kind, parent })
+  @lineages = Map.of(kinds, start => (start, lineage_of(@links, start)))
+}
+
+fn Model.register(edit self, fact: Fact) { @registered.insert(0, fact) }
+
+fn Model.unregister(edit self, handler: Handler) {
+  @registered.retain(fact => fact.handler != handler)
 }
 
 fn Model.nearest(self, facts: [Fact], action: Action, kind: Kind) -> List<Fact> {
@@ -96,17 +109,44 @@ fn Model.options(self, action: Action, asked: [Kind]) -> List<Handler> {
   })
 }
 
-fn Model.show(edit self, options: [Handler], action: Action, kind: Kind) {
+fn Model.mark_seen(edit self, options: [Handler], action: Action, kind: Kind) {
   inherited = @nearest(@defaults, action, kind).first()?.kind else kind
   for handler in options {
-    @shown.push(Fact { handler, action, kind })
-    @shown.push(Fact { handler, action, kind: inherited })
+    @seen.push(Fact { handler, action, kind })
+    @seen.push(Fact { handler, action, kind: inherited })
   }
+}
+
+fn Model.can_set_default(self, choice: Fact) -> Bool {
+  @usable(choice.action, choice.kind).has(choice.handler)
+}
+
+fn Model.set_default(edit self, choice: Fact) {
+  @mark_seen(@usable(choice.action, choice.kind), choice.action, choice.kind)
+  @defaults.insert(0, choice)
+}
+
+fn Model.clear_default(edit self, action: Action, kind: Kind) -> Handler? {
+  cleared = @defaults.first_where(fact => fact.action == action and fact.kind == kind)?.handler
+  @defaults.retain(fact => fact.action != action or fact.kind != kind)
+  cleared
 }
 
 fn Model.refusal(self, question: Question, handler: Handler) -> opener.Refusal? {
   if not question.options.has(handler) { return :not_offered(handler) }
   if @options(question.action, question.kinds).has(handler) { none } else { :unavailable(handler) }
+}
+
+fn Model.answer(edit self, question: Question, handler: Handler, scope: Scope) {
+  action = question.action
+  for kind in question.kinds {
+    is_pick_seen = scope == :always or @nearest(@defaults, action, kind).size > 0
+    @mark_seen(question.options.filter(option => is_pick_seen or option != handler), action, kind)
+  }
+
+  if scope == :always {
+    for kind in question.kinds { @defaults.insert(0, Fact { handler, action, kind }) }
+  }
 }
 
 fn Model.covering_kinds(self, question: Question, handler: Handler) -> List<Kind> {
@@ -137,8 +177,8 @@ fn Model.default_among(self, defaults: [Fact], action: Action, kind: Kind) -> Fa
 // The choice's kind is the covering kind.
 fn Model.answer_broadly(edit self, question: Question, choice: Fact, narrower: opener.Narrower) {
   Fact { handler, action, kind: covering, .. } = choice
-  for kind in question.kinds { @show(question.options, action, kind) }
-  for option in question.options { @shown.push(Fact { ..choice, handler: option }) }
+  for kind in question.kinds { @mark_seen(question.options, action, kind) }
+  for option in question.options { @seen.push(Fact { ..choice, handler: option }) }
 
   var giving_way = question.kinds.filter(kind => kind != covering)
   if narrower == :replace {
@@ -174,12 +214,14 @@ fn renamed(facts: [Fact], old_name: Handler, new_name: Handler) -> List<Fact> {
 
 fn Model.rename(edit self, old_name: Handler, new_name: Handler) {
   @defaults = renamed(@defaults, old_name, new_name)
-  @shown = renamed(@shown, old_name, new_name)
+  @seen = renamed(@seen, old_name, new_name)
   if old_name == new_name { return }
   for block in @blocks.filter(block => block.handler == old_name) {
     @set_block(Setting { block: Block { ..block, handler: new_name }, copied_from: block })
   }
 }
+
+fn Model.block(edit self, block: Block) { @set_block(Setting { block }) }
 
 fn Model.set_block(edit self, setting: Setting) {
   @blocks.push_unique(setting.block)
@@ -204,6 +246,12 @@ fn Model.unblock(edit self, block: Block) {
 // One selection on its way through its questions.
 data Errand { action: Action, selection: List<Kind>, is_menu: Bool, picks: Map<Kind, Handler> }
 
+fn Errand.after(self, question: Question, pick: Handler) -> Errand {
+  var next = self
+  for kind in question.kinds { next.picks[kind] = pick }
+  next
+}
+
 type Fate = goes_to(Handler) | asked(opener.Reason) | left
 
 fn Model.fate(self, errand: Errand, kind: Kind) -> Fate {
@@ -220,8 +268,8 @@ fn Model.fate(self, errand: Errand, kind: Kind) -> Fate {
   }
 
   if not usable.has(current) { return :asked(:unavailable(current)) }
-  shown = @nearest(@shown, errand.action, kind).map(fact => fact.handler)
-  unseen = usable.filter(handler => not shown.has(handler))
+  seen = @nearest(@seen, errand.action, kind).map(fact => fact.handler)
+  unseen = usable.filter(handler => not seen.has(handler))
   if unseen.is_empty() { :goes_to(current) } else { :asked(:new_rivals(current, unseen)) }
 }
 
@@ -331,29 +379,17 @@ fn World.answer(edit self, handler: Handler) {
   if @open.is_empty() { return }
   (errand, question) = @open.remove(@rng.below(@open.size))
   @expect_lists(question)
-  action = errand.action
   scope: Scope = if @rng.below(2) == 0 { :once } else { :always }
-  is_fine = question.options.has(handler)
-    and question.kinds.all(kind => @model.usable(action, kind).has(handler))
+  refusal = @model.refusal(question, handler)
 
-  decision = opener.answer(@catalog, edit @preferences, question, handler, scope) catch _ {
-    expect not is_fine
+  decision = opener.answer(@catalog, edit @preferences, question, handler, scope) catch failure {
+    expect refusal == failure
     return @follow(errand, opener.refresh(@catalog, @preferences, question))
   }
 
-  expect is_fine
-  var next = errand
-  for kind in question.kinds {
-    is_pick_seen = scope == :always or @model.nearest(@model.defaults, action, kind).size > 0
-    @model.show(question.options.filter(option => is_pick_seen or option != handler), action, kind)
-  }
-
-  for kind in question.kinds {
-    next.picks[kind] = handler
-    if scope == :always { @model.defaults.insert(0, Fact { handler, action, kind }) }
-  }
-
-  @follow(next, decision)
+  expect refusal is none
+  @model.answer(question, handler, scope)
+  @follow(errand.after(question, handler), decision)
 }
 
 fn World.answer_broadly(edit self, handler: Handler, stray: Kind) {
@@ -384,9 +420,7 @@ fn World.answer_broadly(edit self, handler: Handler, stray: Kind) {
 
   expect covering.has(kind)
   @model.answer_broadly(question, Fact { handler, action: errand.action, kind }, narrower)
-  var next = errand
-  for asked in question.kinds { next.picks[asked] = handler }
-  @follow(next, decision)
+  @follow(errand.after(question, handler), decision)
 }
 
 // The saved form is the only place where a host can read what has been seen.
@@ -401,29 +435,32 @@ Saved is json.Json
 fn World.expect_saved(self) {
   var defaults = Map<opener.Purpose, Handler>(), seen = Map<opener.Purpose, Set<Handler>>()
   for fact in reverse @model.defaults { defaults[fact.purpose()] = fact.handler }
-  for fact in @model.shown { seen.get_or_insert(fact.purpose(), Set()).add(fact.handler) }
+  for fact in @model.seen { seen.get_or_insert(fact.purpose(), Set()).add(fact.handler) }
 
   saved = json.decode<Saved>(json.encode(@preferences))
   expect Set.of(saved.blocks) == Set.of(@model.blocks)
   expect saved.defaults == defaults and saved.seen == seen
 }
 
-fn World.set_default(edit self, fact: Fact) {
-  Fact { handler, action, kind, .. } = fact
-  usable = @model.usable(action, kind)
+fn World.set_default(edit self, choice: Fact) {
+  Fact { handler, action, kind, .. } = choice
   opener.set_default(@catalog, edit @preferences, action, kind, handler) catch _ {
-    expect not usable.has(handler)
+    expect not @model.can_set_default(choice)
     return
   }
 
-  expect usable.has(handler)
-  @model.show(usable, action, kind)
-  @model.defaults.insert(0, fact)
+  expect @model.can_set_default(choice)
+  @model.set_default(choice)
+}
+
+fn World.register(edit self, fact: Fact) {
+  @catalog.register(fact.handler, fact.action, fact.kind, fact.priority)
+  @model.register(fact)
 }
 
 fn World.block(edit self, block: Block) {
   @preferences.block(block)
-  @model.set_block(Setting { block })
+  @model.block(block)
 }
 
 fn World.unblock(edit self, block: Block) {
@@ -445,15 +482,14 @@ fn World.rename(edit self, old_name: Handler, new_name: Handler) {
 }
 
 fn World.add_parent(edit self, kind: Kind, parent: Kind) {
-  is_cycle = @model.lineages[parent].has(kind)
+  is_cycle = @model.makes_cycle(kind, parent)
   @catalog.add_parent(kind, parent) catch cycle {
     expect is_cycle and cycle == opener.Cycle { kind, parent }
     return
   }
 
   expect not is_cycle
-  @model.links.push_unique(Link { kind, parent })
-  @model.lineages = Map.of(kinds, start => (start, lineage_of(@model.links, start)))
+  @model.add_parent(kind, parent)
 }
 
 fn World.step(edit self) {
@@ -461,23 +497,15 @@ fn World.step(edit self) {
   action = actions[@rng.below(actions.size)]
   kind = @random_kind()
   match @rng.below(31) {
-    0..=3 => {
-      priority = @rng.below(3)
-      @catalog.register(handler, action, kind, priority)
-      @model.registered.insert(0, Fact { handler, action, kind, priority })
-    }
+    0..=3 => @register(Fact { handler, action, kind, priority: @rng.below(3) })
     4 => {
       @catalog.unregister(handler)
-      @model.registered.retain(fact => fact.handler != handler)
+      @model.unregister(handler)
     }
     5 => @block(Block { handler, kind, action: if @rng.below(2) == 0 { none } else { action } })
     6 => if @rng.choice(copy @model.blocks) is some(block) { @unblock(block) }
     7 => @set_default(Fact { handler, action, kind })
-    8 | 9 => {
-      cleared = @model.defaults.first_where(fact => fact.action == action and fact.kind == kind)
-      expect @preferences.clear_default(action, kind) == cleared?.handler
-      @model.defaults.retain(fact => fact.action != action or fact.kind != kind)
-    }
+    8 | 9 => expect @preferences.clear_default(action, kind) == @model.clear_default(action, kind)
     10 => @restart()
     11..=17 => @select(action)
     18 | 19 => if @can_add_parents { @add_parent(kind, @random_kind()) }
@@ -515,10 +543,7 @@ test "it still agrees if the hierarchy grows, even while questions are open" (se
 // An ordinary session seldom has enough parents and defaults for a kind to need its own.
 test "broad answers agree with the model among many parents and defaults" (seed: u64) {
   var world = World { rng: random.new(seed), can_add_parents: true }
-  for handler in handlers {
-    world.catalog.register(handler, "view", "*")
-    world.model.registered.push(Fact { handler, action: "view", kind: "*" })
-  }
+  for handler in handlers { world.register(Fact { handler, action: "view", kind: "*" }) }
 
   for _ in 0..20 {
     world.add_parent(world.random_kind(), world.random_kind())
