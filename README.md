@@ -1,10 +1,15 @@
 # opener
 
-Picks a handler for an action on typed items, from registrations and remembered choices, and decides
-when a person should be asked again. It's for editors, file managers and plug-in hosts. It only
-decides: your program shows the dialogs, starts the handlers and saves the preferences.
+This package decides which handler gets to view, edit or share the items that a person has selected,
+and when that person should be asked. It's for editors, file managers and plug-in hosts. It only
+decides, so your program shows the dialogs, starts the handlers and saves the preferences.
 
-Add it with `stet add PATH/TO/opener acme/opener`.
+## Choosing a handler
+Add the package to your project with `stet add PATH/TO/opener acme/opener`.
+
+A `Catalog` holds what's installed, and `Preferences` hold what one person has decided. Pass both to
+`resolve`, with an action and the kind of each selected item. If it returns a question, show that to
+the person and pass their pick to `answer`, until there are no more questions.
 
 ```stet
 import acme/opener { Catalog, Preferences }
@@ -34,17 +39,48 @@ fn main() {
   }
 }
 ```
+It prints this:
 ```
 Gallery takes [0]
 Notes takes [1]
 nothing takes [2]
 ```
-demo/main.stet is a longer example, with new rivals, blocks, a restart and a broad answer.
+
+A `Question` has its `options`, best first, the `items` and `kinds` that an answer will settle, its
+`action` and its `reason`. If the person closes the dialog, just drop the question, and it will come
+back the next time.
+
+Save the preferences with `json.encode(preferences)` after any answer or other change, and read them
+with `json.decode_saved<Preferences>(text)`.
+
+## Running the demo
+Run `stet run demo/main.stet` in this folder. It plays a small file manager with scripted answers, and
+goes through new rivals, a block, a restart and an answer for all images.
+
+## How it decides
+Kinds fall under other kinds, as `image/png` does under `image`, and they all fall under `any_kind`,
+which is `"*"`. An item's *default* is that of its nearest kind that has one, at the moment of the
+decision. Any other handler that can take the item is a *rival*. When the person answers a question,
+its options count as *seen*, apart from a one-off pick for a kind with no default.
+
+`resolve` goes by this table for each kind of item. It only counts the handlers that are registered
+for that kind and aren't blocked.
+
+| Situation | Outcome |
+|-|-|
+| There's no handler. | The item is unhandled. |
+| There's no default, and one handler. | That handler takes it. |
+| There's no default, and several handlers. | It asks, for the reason `:no_default`. |
+| The default isn't among the handlers. | It asks, for the reason `:unavailable(handler)`. |
+| The default has a rival that hasn't been seen. | It asks, for the reason `:new_rivals(current, rivals)`. |
+| None of those applies. | The default takes it. |
+
+NOTES.md has the finer rules, such as how options are ranked, and which defaults give way to a broad
+answer.
 
 ## The calls
-A `Catalog` holds what's installed, and `Preferences` hold what one person has decided. Actions,
-kinds and handlers are names that you choose. Literals work as they are, and other text is converted
-as in `Kind(text)`. Every kind falls under `any_kind`, which is `"*"`.
+Actions, kinds and handlers are names that you choose. Literals work as they are, and other text is
+converted as in `Kind(text)`.
 
 | Call | What it does |
 |-|-|
@@ -53,37 +89,16 @@ as in `Kind(text)`. Every kind falls under `any_kind`, which is `"*"`.
 | `catalog.register(handler, action, kind, priority: 0)` | Registers a handler for a kind and all under it. |
 | `catalog.unregister(handler)` | Removes all of its registrations. What people decided about it is kept. |
 | `resolve(catalog, preferences, action, selection)` | Returns one handler, a split, a question, or `:unhandled`. |
-| `offer(catalog, preferences, action, selection)` | The same for an "Open with" menu, so it asks even if there's a default. |
+| `offer(catalog, preferences, action, selection)` | Does the same for an "Open with" menu, so it asks even if there's a default. |
 | `answer(catalog, edit preferences, question, handler, scope)` | Takes an answer, `:once` or `:always`, and returns the next decision. Fails if the handler wasn't offered, or has since been blocked or removed. |
 | `covering_kinds(catalog, preferences, question, handler)` | Lists the kinds that an option could be chosen for, such as `image/png` and `image`. |
 | `narrower_defaults(catalog, preferences, question, kind)` | Lists the action's defaults strictly under a kind, other than the question's own. Each has a `kind` and a `handler`. |
-| `answer_broadly(catalog, edit preferences, question, handler, covering, narrower)` | Answers "always, for all images", and will `:keep` or `:replace` the narrower defaults. Fails as `answer` does, and then with `NotCovering { kind }`. |
+| `answer_broadly(catalog, edit preferences, question, handler, covering, narrower)` | Takes a broad answer, such as "always, for all images", and will `:keep` or `:replace` the narrower defaults. Fails as `answer` does, and then with `NotCovering { kind }`. |
 | `refresh(catalog, preferences, question)` | Decides afresh and keeps earlier answers. Call it if `answer` fails, or if the person blocks an option from the dialog. |
 | `set_default(catalog, edit preferences, action, kind, handler)` | Sets a default for a kind and all under it. Fails if the handler can't take that kind, or is blocked. |
 | `preferences.clear_default(action, kind)` | Forgets one. `preferences.defaults` lists them. |
 | `preferences.block(block)`, `unblock(block)` | Takes a `Block { handler }`, which an `action` or a `kind` can narrow. `preferences.blocks` lists them. Unblocking also lifts the blocks that renames copied it from, unless they've been set again since. |
 | `preferences.rename_handler(old_name, new_name)` | Follows a handler to its new name. Defaults and what has been seen move to it, and blocks are copied, so both names have them. Update the catalog yourself, before or after. |
-
-A `Question` has its `options`, best first, the `items` and `kinds` that an answer will settle, its
-`action` and its `reason`. If the person closes the dialog, just drop it.
-
-Save preferences with `json.encode(preferences)`, after any answer or other change, and read them
-with `json.decode_saved<Preferences>(text)`. Earlier versions' files still load. Those versions refuse
-a file that records a copied block.
-
-For each kind of item, counting only handlers that are registered for it and aren't blocked:
-
-| Situation | Outcome |
-|-|-|
-| There's no handler | The item is unhandled |
-| No default, and one handler | That handler |
-| No default, and several | A question, for the reason `:no_default` |
-| The default isn't among them | A question, `:unavailable(handler)` |
-| A rival of the default hasn't been seen | A question, `:new_rivals(current, rivals)` |
-| Otherwise | The default |
-
-NOTES.md has the finer rules, such as how options are ranked, and which defaults give way to a broad
-answer.
 
 ## Limits
 - Whatever has been seen stays seen. Picking a handler just once, for a kind with no default, doesn't
@@ -95,125 +110,80 @@ answer.
   sets its copies again, so after just an earlier one, unblocking the latest name leaves the block on
   the name in between.
 - Names are compared exactly, and the kind `"*"` is the only wildcard. A block on the kind `"image/*"`,
-  or on the action `"*"`, stops nothing else. To block every action, leave the action out.
+  or on the action `"*"`, stops nothing else. To block every action, leave the action out. If you use
+  MIME types, lower their case and drop their parameters first.
+- Preferences that earlier versions saved still load, but those versions refuse a file that records a
+  copied block.
+
+## Costs
+test/large.stet uses 5,000 kinds, 2,000 handlers and 1,000 blocks. With those, resolving one item takes
+about 0.1 ms, and a rename takes 0.2 ms. A million items take about 0.5 s for each call, or 1 s for a
+broad answer about them all. These costs grow faster than you might expect:
+
+| What it does | What was measured |
+|-|-|
+| An answer saves each option for each of its kinds. | One about 5,000 kinds with 2,000 options added about 145 MB of JSON. |
+| A broad answer works out the lineage of every declared kind. | Replacing a million defaults took about 2 s, and 4,000 in one chain of parents took 9 s. |
+| A rename visits every default, and reads every block for each one that it copies. | A million defaults took 0.1 s. So did 5,000 blocks on one handler, and 50,000 took 15 s. |
+| A block saves every later name that it's been copied to. | One block added 60 KB of JSON after 100 renames, and 6 MB after 1,000. |
+
+Also, a decision reads every block for each kind that's selected, `unregister` visits every registered
+kind, and `add_parent` visits every ancestor of the parent.
 
 ## What's proved
-These hold for any catalog, preferences and selection, of calls that return. Most are stated in
-proved.stet, and the rest in broad.stet and on the methods of `Catalog` and `Preferences`. rules.stet
-defines the table above.
-
-An item's *default* is that of the nearest kind in its lineage that has one, at the moment of the
-decision. So setting or clearing a default for one of those kinds, or adding a parent, can move an item
-to another handler with no question, even partway through a selection. A handler has been *seen* for a
-kind if it's recorded as seen for that kind or any that it falls under.
+`stet prove` shows that these hold for any catalog, preferences and selection, whenever a call returns.
+The claims say more exactly what holds, and proved.stet lists them by the numbered rules in NOTES.md.
 
 **Decisions**
-- A handler is only chosen or offered for an item if it isn't blocked for it, and it registered for
-  that action on the item's kind or one that it falls under. An open question still lists a handler
-  that has since been blocked or removed, but answering with it is refused, and `refresh` drops it.
+- A handler is never chosen or offered for an item that it's blocked for, or didn't register for. A
+  question that's already open may still list it, but that answer is refused.
 - A split has each item exactly once, and an item is only unhandled if no unblocked handler can take it.
-- `resolve` never gives an item with a default to another handler. It asks about that item only if
-  the default is unavailable or has a rival that hasn't been seen, and doesn't use it while it has one.
-  `answer`, `answer_broadly` and `refresh` do the same for the items that haven't been answered for,
-  except that a menu may ask about any of them.
-- With no default, `resolve` gives an item to a handler only if no other can take it, and asks about
-  it only if there are at least two options.
-- A question from `resolve` offers every unblocked handler that can take its items.
-- `offer` asks a question whenever any of the items can be handled.
+- Whatever `resolve` does with an item agrees with the table above, and `offer` asks whenever any of
+  the items can be handled.
+- An item with a default never goes to another handler, unless the person picked that one for it.
 
 **Answers**
-- An ordinary answer (`:once` or `:always`) is accepted just if its handler was offered and can still
-  take the question's kinds, unblocked. So if nothing has changed, any option is accepted.
-- A refused answer, ordinary or broad, changes nothing.
-- The question's items go to the handler that was picked. If other questions come first, the pick is
-  kept through each answer and `refresh`, and those items aren't asked about again unless their
-  handler can no longer take them.
-- While one selection is being answered and nothing else changes, no item is asked about twice. Every
-  question has an item, so answering comes to an end.
-- `:once` leaves the defaults alone. `:always` stores the pick for the question's kinds, and changes no
-  other stored default. Neither touches a block.
-- An ordinary answer records exactly its options as seen, for its action alone, on the question's
-  kinds and those whose defaults they were inheriting. The one exception is a `:once` pick, which
-  isn't recorded for a kind that has no default. Apart from that, an option isn't then a new rival
-  for the question's kinds.
-- Picking a handler just once doesn't make it seen for any kind that has no default at that moment,
-  whether or not that kind was asked about. If none of the question's kinds has a default, the pick
-  isn't recorded anywhere.
-- An answer can also stop an option from being announced for other kinds, but only under one of the
-  question's kinds, or under a broader kind of theirs that has a default. With a default for
-  `any_kind`, that can be any kind at all.
+- An answer is accepted just if its handler was offered and can still take the items, and for a broad
+  answer, if `covering_kinds` would list its kind. A refused answer changes nothing.
+- The items go to the pick, whatever later answers do to their defaults, and are only asked about again
+  if it can no longer take them. So while nothing else changes, the questions come to an end.
+- `:once` changes no default, `:always` stores one for just the question's kinds, and no answer changes
+  a block.
+- An answer marks as seen just what NOTES.md says. A one-off pick doesn't become seen for any kind that
+  has no default at that moment.
+- After a broad answer, the question's kinds have the pick as their default. Every other kind has the
+  pick or what it had before. No default changes for another action, or outside the covering kind.
 
-**Broad answers**
-- `covering_kinds` and `narrower_defaults` list just the kinds and defaults that NOTES.md defines. A
-  broad answer is accepted just if `covering_kinds` would list its kind at that moment.
-- Afterwards the question's kinds have the pick as their default. Every other kind has the pick or
-  what it had before, and never a third handler.
-- No block changes. Nor does any default, stored or inherited, for another action or for a kind
-  outside the covering kind.
-- The pick is stored for the covering kind. Any other stored default changes only if its kind *gives
-  way*. The question's kinds do, and with `:replace`, so do those of the narrower defaults, unless the
-  pick is blocked for them. `:keep` only keeps stored defaults, so an inherited one may still change.
-- Every kind has the default that it would have if each kind that gives way were set to the pick. A
-  kind that gives way is left with no stored default, apart from the exception in NOTES.md.
-- It records as seen what `:always` would, and the options for the covering kind, and no more.
-
-**Settings**
-- `set_default` is accepted just if the handler can take the kind and isn't blocked. It changes that
-  one default, and records as seen what `:always` would, among all of the kind's unblocked handlers.
-  Resolving an item of that kind then gives it to the handler, with no question.
-- `clear_default` and `block` each change the one default or block, and no other.
-- `unblock` lifts the block, if it's there, and just those that it's recorded as a copy of. Neither it
-  nor `block` changes a default or what has been seen, and `clear_default` changes nothing else.
-
-**Renames**
-- Each default that had the old name has the new one. No other changes, and none is added or removed.
-- The new name has been seen just where either name had, and the old name, if it differs, nowhere.
-  What's been seen of other handlers doesn't change.
-- No block is lost, and the only new ones are the old name's, copied to the new name. So where the old
-  name was blocked, neither name is chosen or offered, whether or not the catalog has been updated.
-- Only a rename records a copy. It records each block that it copies to as a copy of the old name's
-  block, and of all that that one is a copy of. The record of a block's copies is dropped just when
-  that block is lifted or set again, by `block` or by a rename that copies onto it.
-- If a handler goes through any series of renames, and a block is then lifted under its last name, none
-  of its names has that block, and no renames among them bring it back. That's proved for a series
-  with no other calls in between.
-- Lifting a block leaves those for any other action or kind. One that has just been set, or copied
-  onto by a rename, is only lifted by unblocking that very block.
-- Doing a rename twice in a row is the same as doing it once. Renaming a handler to its own name
-  changes nothing, and nor does renaming one that the preferences never mention.
-- An item that went to its default unasked still does after an update, which moves a handler's
-  registrations to a new name, renames it and changes nothing else. That's proved for an item that's
-  resolved alone, and a new name that had no registrations and wasn't blocked for it.
+**Settings and renames**
+- Once `set_default` has succeeded, resolving an item of that kind gives it to that handler unasked.
+  Setting or clearing a default changes no other stored default, and no block.
+- `block` adds just that block. `unblock` lifts just that one, and those that it's recorded as a copy of.
+- A rename moves the handler's defaults and what has been seen of it, and copies its blocks. It loses
+  no default or block. Renaming twice in a row is the same as renaming once, and renaming a handler to
+  its own name, or one that the preferences never mention, changes nothing.
+- If a block is lifted under a handler's last name, no renames among its names bring it back. That's
+  proved for a series of renames with no other calls in between.
+- An item that went to its default unasked still does after a handler is updated to a new name. That's
+  proved for an item that's resolved alone, and a name that had no registrations and wasn't blocked.
 
 **The catalog**
-- A kind's lineage has itself, `any_kind`, whatever a chain of declared parents leads to, and nothing
-  more. The kind is first, and each one comes before its declared parents.
-- `add_parent` adds just that link, and fails, changing nothing, just if it would make a cycle. A
-  hierarchy never has one.
-- `register` adds just that registration, and `unregister` removes just that handler's. Neither
-  changes the hierarchy, and `add_parent` changes no registration.
+- The kinds never form a cycle. A kind's lineage has itself and just what it falls under, with each
+  kind before its declared parents.
+- `add_parent` adds just that link, `register` adds just that registration, and `unregister` removes
+  just that handler's.
 
 ## What's only tested
-- The rest of a lineage's order, such as which of two parents is nearer, and that `any_kind` is last.
-  The proofs about defaults take the first one in the lineage, whatever its order.
-- Priorities, the ranking of options, and the order of a split's handlers and items.
-- Which kinds share a question, which question comes first, and which handlers a menu leaves out.
-- The order of covering kinds and of narrower defaults, and which reason is given for a refusal.
-- That saved preferences read back, with their copies, and that earlier versions' files do.
-- That no call panics. Indexes and lookups that aren't proved safe are checked at run time.
+- The rest of a lineage's order is only tested, such as which of two parents is nearer, and that
+  `any_kind` is last. The proofs take the first default in a lineage, whatever its order.
+- So are priorities, the ranking of options, and the order of splits, covering kinds and narrower
+  defaults.
+- Only tests check which kinds share a question, which question comes first, which handlers a menu
+  leaves out, and which reason is given for a refusal.
+- Only tests check that a lifted block stays lifted when other calls come between the renames.
+- Saving and loading are only tested, for this version's files and for earlier ones.
+- It isn't proved that no call panics. Indexes and lookups that aren't proved safe are checked at run
+  time.
 
-Long random sessions are compared with a plain model, down to the order of each lineage, question and
-split. They keep several questions open while handlers, their names, blocks, defaults and the
-hierarchy change. test/large.stet uses 5,000 kinds, 2,000 handlers and 1,000 blocks. With those, one
-item took about 0.1 ms, and a million took about 0.5 s for each call, or 1 s for a broad answer about
-them all. A rename took 0.2 ms.
-
-Some costs are products. An answer saves each option for each of its kinds, so one about 5,000 kinds
-with 2,000 options adds about 145 MB of JSON. A call reads every block for each kind that's selected,
-`unregister` visits every registered kind, and `add_parent` visits every ancestor of the parent.
-A broad answer works out the lineage of every declared kind. Replacing a million defaults took about
-2 s, and 4,000 in a single chain of parents took 9 s.
-Renaming a handler with a million defaults took 0.1 s. A rename reads every block for each one that it
-copies, so 5,000 on one handler took 0.1 s, and 50,000 took 15 s.
-Each block saves every later name that it's been copied to. So one block adds 60 KB of JSON if its
-handler is renamed 100 times, and 6 MB if it's renamed 1,000 times.
+`stet test --scripts` runs the tests. Besides examples, they compare long random sessions with a plain
+model, down to the order of each lineage, question and split. The sessions keep several questions open
+while handlers, their names, blocks, defaults and the hierarchy change.
