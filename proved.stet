@@ -79,8 +79,6 @@ spec fn is_unhandled(decision: Decision, item: Int) -> Bool {
 proof fn lone_item_is_asked_about(decision: Decision) {
   require is_well_formed(decision, 1)
   claim if decision is :ask(question) { question.items.has(0) }
-
-  prove if decision is :ask(question) { question.items[0] == 0 }
 }
 
 // To rule out a question about new rivals, the prover needs one of them to find fault with.
